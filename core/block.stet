@@ -1,0 +1,106 @@
+// A block is a set of inputs with one set of values for each field, as a rectangle has a side for
+// each axis. A point is one input, with a number for each field.
+import big { Nat }
+import ./int_set { IntSet }
+
+pub type Point = List<Int>
+
+pub data Block { sides: List<IntSet> }
+
+pub spec fn Block.holds(self, point: [Int]) -> Bool {
+  point.size == @sides.size and every field, side in @sides { side.holds(point[field]) }
+}
+
+pub fn Block.has(self, point: [Int]) -> Bool {
+  claim result == @holds(point)
+
+  if point.size != @sides.size { return false }
+  for field, side in @sides {
+    if not side.has(point[field]) { return false }
+  }
+
+  true
+}
+
+pub fn Block.is_empty(self) -> Bool {
+  claim if result {
+    every point: Point { not @holds(point) }
+  }
+
+  @sides.any(side => side.is_empty())
+}
+
+pub fn Block.overlaps(self, other: Block) -> Bool {
+  require @sides.size == other.sides.size
+  claim result or every point: Point { not (@holds(point) and other.holds(point)) }
+
+  for field, side in @sides {
+    if not side.overlaps(other.sides[field]) { return false }
+  }
+
+  true
+}
+
+pub fn Block.intersection(self, other: Block) -> Block {
+  require @sides.size == other.sides.size
+  claim every point: Point {
+    result.holds(point) == (@holds(point) and other.holds(point))
+  }
+
+  Block {
+    sides: List.filled_by(@sides.size, field => @sides[field].intersection(other.sides[field])),
+  }
+}
+
+// Keeps the points whose value in one field is among `values`.
+pub fn Block.restrict(edit self, field: Size, values: IntSet) {
+  require field < @sides.size
+  claim @sides.size == old @sides.size
+  claim every point: Point {
+    @holds(point) == ((old self).holds(point) and values.holds(point[field]))
+  }
+
+  @sides[field] = @sides[field].intersection(values)
+}
+
+// Drops the points whose value in one field is among `values`.
+pub fn Block.exclude(edit self, field: Size, values: IntSet) {
+  require field < @sides.size
+  claim @sides.size == old @sides.size
+  claim every point: Point {
+    @holds(point) == ((old self).holds(point) and not values.holds(point[field]))
+  }
+
+  @sides[field] = @sides[field].difference(values)
+}
+
+// The point with the lowest value in every field.
+pub fn Block.corner(self) -> Point {
+  require not @is_empty()
+  claim @holds(result)
+
+  @sides.map(side => side.ranges[0].low)
+}
+
+pub spec fn volume(sides: [IntSet]) -> Int {
+  last = sides.last() else return 1
+  volume(sides[..sides.size - 1]) * last.ranges.sum(range => range.high - range.low + 1)
+}
+
+// The number of points.
+pub fn Block.count(self) -> Nat {
+  claim result.value() == volume(@sides)
+
+  var product = Nat.from_u64(1)
+  for field, side in @sides {
+    invariant product.value() == volume(@sides[..field])
+
+    product = product.mul(big.Integer.from_i128(side.count()).magnitude)
+  }
+
+  product
+}
+
+// The number of ranges that describe the block. Its memory, and the time of each operation on it,
+// are in proportion to this.
+pub fn Block.weight(self) -> Size { @sides.sum(side => side.ranges.size) }

@@ -1,0 +1,159 @@
+// Cuts some blocks, the blockers, out of another, and lists what's left as blocks that don't
+// overlap.
+//
+// Taking the blockers out in order can shatter a block into millions of pieces, only for a later
+// blocker to cover them all. So this works as a SAT solver does: it first takes out every blocker
+// that leaves the block in one piece, and only then splits it, along the blocker that comes closest
+// to covering it.
+import ./block { Block, Point }
+import ./budget { Budget }
+import ./int_set { IntSet }
+
+// What it costs to make a new block, for each of its ranges. This is well above the time that it
+// takes, so that the budget also limits the memory that the pieces hold.
+const steps_to_store = 200
+
+pub spec fn is_blocked(blockers: [read Block], point: [Int]) -> Bool {
+  any blocker in blockers { blocker.holds(point) }
+}
+
+// How many of the pieces have the point.
+pub spec fn times_held(pieces: [Block], point: [Int]) -> Int {
+  pieces.count(piece => piece.holds(point))
+}
+
+// Fills `pieces`. If the budget runs out, those that were found stay there.
+pub fn carve(
+  take block: Block,
+  take blockers: List<read Block>,
+  edit pieces: List<Block>,
+  edit budget: Budget,
+) {
+  require pieces.is_empty()
+  claim every piece in pieces { not piece.is_empty() }
+  claim every point: Point {
+    times_held(pieces, point)
+      <= Int((old block).holds(point) and not is_blocked(old blockers, point))
+  }
+
+  claim if succeeds {
+    every point: Point {
+      times_held(pieces, point)
+        == Int((old block).holds(point) and not is_blocked(old blockers, point))
+    }
+  }
+
+  var pending: List<Part> = [Part { block, blockers }]
+  while not pending.is_empty() {
+    invariant every piece in pieces { not piece.is_empty() }
+    invariant every point: Point {
+      times_held(pieces, point) + pending.count(part => part.holds(point))
+        == Int((old block).holds(point) and not is_blocked(old blockers, point))
+    }
+
+    var part = pending.pop() else panic("the list isn't empty")
+    if part.block.is_empty() { continue }
+    if part.blockers.is_empty() {
+      budget.spend(steps_to_store * part.block.weight())
+      pieces.push(take part.block)
+      continue
+    }
+
+    match part.trim(edit budget) {
+      :nothing_left => {}
+      :look_again => pending.push(part)
+      :split(field, values) => {
+        budget.spend(part.block.weight() + part.blockers.size)
+        var inside = copy part
+        inside.block.restrict(field, values)
+        part.block.exclude(field, values)
+
+        // The inside goes first. It has fewer blockers, so the list of pending parts stays short.
+        pending.push(part)
+        pending.push(inside)
+      }
+    }
+  }
+}
+
+// A part of the block, and the blockers that may still have to be cut out of it.
+type Part { block: Block, blockers: List<read Block> }
+
+spec fn Part.holds(self, point: [Int]) -> Bool {
+  @block.holds(point) and not is_blocked(@blockers, point)
+}
+
+type NextStep = nothing_left | look_again | split(Size, IntSet)
+
+// Goes once through the blockers, and is rid of all those that don't call for a split.
+fn Part.trim(edit self, edit budget: Budget) -> NextStep {
+  claim if succeeds {
+    every point: Point {
+      (old self).holds(point) == (result is not :nothing_left and @holds(point))
+    }
+  }
+
+  var kept = List<read Block>(), has_shrunk = false
+  var best: (Size, Size)? = none, fewest_fields = Int.max_value()
+  for at, blocker in @blockers {
+    invariant every point: Point {
+      (@block.holds(point) and not is_blocked(kept, point))
+        == ((old @block).holds(point) and not is_blocked(@blockers[..at], point))
+    }
+
+    budget.spend(1 + @block.weight() + blocker.weight())
+    match contact(@block, blocker) {
+      :apart => {}
+      :covered => return :nothing_left
+      :sticks_out(field, 1) => {
+        @block.exclude(field, blocker.sides[field])
+        has_shrunk = true
+      }
+      :sticks_out(field, fields) => {
+        if fields < fewest_fields { (best, fewest_fields) = ((kept.size, field), fields) }
+        kept.push(blocker)
+      }
+    }
+  }
+
+  @blockers = kept
+
+  // A blocker that was kept may not touch the smaller block, and a split along it would be wasted.
+  if has_shrunk { return :look_again }
+  (at, field) = best else return :look_again
+  :split(field, @blockers[at].sides[field])
+}
+
+// `sticks_out` has the first field in which the block goes beyond the blocker, and the number of
+// such fields.
+type Contact = apart | covered | sticks_out(Size, Size)
+
+fn contact(block: Block, blocker: Block) -> Contact {
+  claim every point: Point {
+    if block.holds(point) {
+      match result {
+        :apart => not blocker.holds(point)
+        :covered => blocker.holds(point)
+        :sticks_out(field, 1) => blocker.holds(point) == blocker.sides[field].holds(point[field])
+        :sticks_out(_, _) => true
+      }
+    }
+  }
+
+  if not block.overlaps(blocker) { return :apart }
+  var first = 0, fields = 0
+  for field, side in block.sides {
+    invariant 0 <= fields <= field and (fields == 0 or 0 <= first < field)
+    invariant fields > 1 or every done in 0..field {
+      (fields == 1 and done == first) or every value: Int {
+        if block.sides[done].holds(value) { blocker.sides[done].holds(value) }
+      }
+    }
+
+    if side.is_within(blocker.sides[field]) { continue }
+    if fields == 0 { first = field }
+    fields += 1
+  }
+
+  if fields == 0 { :covered } else { :sticks_out(first, fields) }
+}

@@ -1,0 +1,36 @@
+import ./budget { OutOfBudget }
+import ./helpers { Shape, all_points, block_of, shape_has }
+
+// Returns the pieces, and whether the budget was enough.
+fn carved(shape: Shape, blockers: [Shape], steps: Size) -> (List<Block>, Bool) {
+  blocks = blockers.map(block_of)
+  var borrowed = List<read Block>(), pieces = List<Block>(), budget = Budget.new(steps)
+  for blocker in blocks { borrowed.push(blocker) }
+  carve(block_of(shape), borrowed, edit pieces, edit budget) catch OutOfBudget(_) {
+    return (pieces, false)
+  }
+
+  (pieces, true)
+}
+
+test "each point that's left is in one piece" (shape: Shape, blockers: List<Shape>, steps: u16) {
+  (pieces, is_complete) = carved(shape, blockers, 1_000_000)
+  (first_pieces, was_enough) = carved(shape, blockers, steps)
+  expect is_complete
+  for point in all_points() {
+    is_left = shape_has(shape, point) and not blockers.any(blocker => shape_has(blocker, point))
+    expect pieces.count(piece => piece.has(point)) == Int(is_left)
+  }
+
+  expect first_pieces == pieces.first_items(first_pieces.size)
+  if was_enough { expect first_pieces == pieces }
+}
+
+test "a bite out of a corner leaves one piece for each field" {
+  expect carved((15, 15, 15), [(1, 1, 1)], 1_000_000).0.size == 3
+}
+
+test "a block isn't split if later blockers cover it" {
+  corners: List<Shape> = [(1, 1, 1), (2, 2, 2), (4, 4, 4), (8, 8, 8)]
+  expect carved((15, 15, 15), corners + [(3, 15, 15), (12, 15, 15)], 100) == ([], true)
+}

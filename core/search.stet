@@ -1,0 +1,193 @@
+// Finds the points where two first-match lists give different outcomes.
+//
+// Each point has one winning row in each list. So for each pair of rows whose outcomes differ, the
+// search takes the block that both match, and carves out the rows above either of them.
+import ./block { Block, Point }
+import ./budget { Budget, OutOfBudget }
+import ./carve { carve, is_blocked, times_held }
+
+pub data Row<Outcome: Owned> { block: Block, outcome: Outcome }
+
+// A block in which the same two rows win everywhere.
+pub data Piece { block: Block, old_row: Size, new_row: Size }
+
+pub data Found { pieces: List<Piece>, is_complete: Bool }
+
+// The first row that has the point.
+pub spec fn winner<Outcome: Owned>(rows: [Row<Outcome>], point: [Int]) -> Int? {
+  rows.find_where(row => row.block.holds(point))
+}
+
+pub spec fn is_wanted<Outcome: Owned + Equal>(
+  old_rows: [Row<Outcome>],
+  new_rows: [Row<Outcome>],
+  ignored: [Block],
+  point: [Int],
+) -> Bool {
+  i = winner(old_rows, point) else return false
+  j = winner(new_rows, point) else return false
+  old_rows[i].outcome != new_rows[j].outcome and not ignored.any(block => block.holds(point))
+}
+
+pub spec fn times_found(pieces: [Piece], point: [Int]) -> Int {
+  pieces.count(piece => piece.block.holds(point))
+}
+
+pub spec fn are_attributed<Outcome: Owned>(
+  pieces: [Piece],
+  old_rows: [Row<Outcome>],
+  new_rows: [Row<Outcome>],
+) -> Bool {
+  every piece in pieces {
+    not piece.block.is_empty() and every point: Point {
+      if piece.block.holds(point) {
+        winner(old_rows, point) == piece.old_row and winner(new_rows, point) == piece.new_row
+      }
+    }
+  }
+}
+
+// Leaves out the points that are in an ignored block, and those that one list has no row for.
+pub fn search<Outcome: Owned + Equal>(
+  old_rows: [Row<Outcome>],
+  new_rows: [Row<Outcome>],
+  ignored: [Block],
+  steps: Size,
+) -> Found {
+  claim are_attributed(result.pieces, old_rows, new_rows)
+  claim every point: Point {
+    times_found(result.pieces, point) <= Int(is_wanted(old_rows, new_rows, ignored, point))
+  }
+
+  claim if result.is_complete {
+    every point: Point {
+      times_found(result.pieces, point) == Int(is_wanted(old_rows, new_rows, ignored, point))
+    }
+  }
+
+  var pieces = List<Piece>(), budget = Budget.new(steps)
+  for i in 0..old_rows.size {
+    invariant are_attributed(pieces, old_rows, new_rows)
+    invariant every point: Point {
+      times_found(pieces, point) == Int(
+        is_wanted(old_rows, new_rows, ignored, point)
+          and winner(old_rows, point) is some(won)
+          and won < i
+      )
+    }
+
+    for j in 0..new_rows.size {
+      invariant are_attributed(pieces, old_rows, new_rows)
+      invariant every point: Point {
+        times_found(pieces, point) == Int(
+          is_wanted(old_rows, new_rows, ignored, point)
+            and is_before(old_rows, new_rows, i, j, point)
+        )
+      }
+
+      search_pair(
+        old_rows,
+        new_rows,
+        ignored,
+        i,
+        j,
+        edit pieces,
+        edit budget,
+      ) catch OutOfBudget(_) {
+        return Found { pieces, is_complete: false }
+      }
+    }
+  }
+
+  Found { pieces, is_complete: true }
+}
+
+// Whether the search gets to the point's two winners before it gets to rows i and j.
+spec fn is_before<Outcome: Owned>(
+  old_rows: [Row<Outcome>],
+  new_rows: [Row<Outcome>],
+  i: Int,
+  j: Int,
+  point: [Int],
+) -> Bool {
+  old_row = winner(old_rows, point) else return false
+  new_row = winner(new_rows, point) else return false
+  old_row < i or (old_row == i and new_row < j)
+}
+
+// Adds the pieces in which old row i and new row j both win, if their outcomes differ.
+fn search_pair<Outcome: Owned + Equal>(
+  old_rows: [Row<Outcome>],
+  new_rows: [Row<Outcome>],
+  ignored: [Block],
+  i: Size,
+  j: Size,
+  edit pieces: List<Piece>,
+  edit budget: Budget,
+) {
+  require i < old_rows.size, j < new_rows.size
+  claim if are_attributed(old pieces, old_rows, new_rows) {
+    are_attributed(pieces, old_rows, new_rows)
+  }
+
+  claim every point: Point {
+    added = times_found(pieces, point) - times_found(old pieces, point)
+    wanted = Int(
+      is_wanted(old_rows, new_rows, ignored, point)
+        and winner(old_rows, point) == i
+        and winner(new_rows, point) == j
+    )
+    if succeeds { added == wanted } else { added <= wanted }
+  }
+
+  (old_row, new_row) = (old_rows[i], new_rows[j])
+  budget.spend(1 + old_row.block.weight() + new_row.block.weight())
+  if old_row.outcome == new_row.outcome or not old_row.block.overlaps(new_row.block) { return }
+
+  budget.spend(ignored.size + i + j)
+  blockers = blockers_of(old_rows[..i], new_rows[..j], ignored)
+  prove every point: Point {
+    (old_row.block.holds(point) and new_row.block.holds(point) and not is_blocked(blockers, point))
+      == (winner(old_rows, point) == i
+        and winner(new_rows, point) == j
+        and not ignored.any(block => block.holds(point)))
+  }
+
+  var blocks = List<Block>(), is_complete = true
+  carve(
+    old_row.block.intersection(new_row.block),
+    blockers,
+    edit blocks,
+    edit budget,
+  ) catch OutOfBudget(_) {
+    is_complete = false
+  }
+
+  prove every block in blocks {
+    every point: Point {
+      if block.holds(point) { times_held(blocks, point) >= 1 }
+    }
+  }
+
+  pieces.append(blocks.map(block => Piece { block, old_row: i, new_row: j }))
+  if not is_complete { fail OutOfBudget {} }
+}
+
+fn blockers_of<Outcome: Owned>(
+  old_above: [Row<Outcome>],
+  new_above: [Row<Outcome>],
+  ignored: [Block],
+) -> List<read Block> {
+  claim every point: Point {
+    is_blocked(result, point)
+      == (ignored.any(block => block.holds(point))
+        or old_above.any(row => row.block.holds(point))
+        or new_above.any(row => row.block.holds(point)))
+  }
+
+  var blockers = List<read Block>()
+  for block in ignored { blockers.push(block) }
+  for row in old_above { blockers.push(row.block) }
+  for row in new_above { blockers.push(row.block) }
+  blockers
+}

@@ -1,0 +1,43 @@
+import ./helpers { Shape, all_points, block_of, shape_has }
+
+type Price = low | middle | high
+type Table = List<(Shape, Price)>
+
+fn rows_of(table: Table) -> List<Row<Price>> {
+  table.map(((shape, outcome)) => Row { block: block_of(shape), outcome })
+}
+
+fn expect_exact(before: Table, after: Table, ignored: [Shape]) {
+  found = search(rows_of(before), rows_of(after), ignored.map(block_of), 100_000_000)
+  expect found.is_complete
+  for point in all_points() {
+    var expected = List<(Int, Int)>()
+    if before.find_where(row => shape_has(row.0, point)) is some(i)
+        and after.find_where(row => shape_has(row.0, point)) is some(j)
+        and before[i].1 != after[j].1
+        and not ignored.any(shape => shape_has(shape, point)) {
+      expected.push((i, j))
+    }
+
+    holders = found.pieces.filter(piece => piece.block.has(point))
+    expect holders.map(piece => (Int(piece.old_row), Int(piece.new_row))) == expected
+  }
+}
+
+test "unrelated lists are compared exactly" (before: Table, after: Table, ignored: Shape?) {
+  expect_exact(before, after, if ignored is some(shape) { [shape] } else { [] })
+}
+
+// Both lists draw on the same few blocks, so rows are often moved, repeated or left as they were.
+test "edited lists are compared exactly" (
+  shapes: [Shape; 5],
+  before: List<(u8, Price)>,
+  after: List<(u8, Price)>,
+) {
+  default: Table = [((15, 15, 15), :low)]
+  expect_exact(
+    before.map(((pick, price)) => (shapes[pick % 5], price)) + default,
+    after.map(((pick, price)) => (shapes[pick % 5], price)) + default,
+    [],
+  )
+}

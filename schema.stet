@@ -1,0 +1,176 @@
+// The possible inputs, and how each is numbered as a point for the search.
+part of rulediff
+
+pub data Field { name: Text, domain: Domain }
+
+pub type Domain = integers(Range) | categories(List<Text>)
+
+// A field that holds an integer from low to high, including both.
+pub fn integer_field(name: Str, low: Int, high: Int) -> Field {
+  Field { name, domain: :integers(Range { low, high }) }
+}
+
+// A field that holds one of these names. A name that's listed twice counts once.
+pub fn category_field(name: Str, take categories: List<Text>) -> Field {
+  Field { name, domain: :categories(categories) }
+}
+
+pub type Value = integer(Int) | category(Text)
+
+Value is Shown {
+  fn text(self) -> Text {
+    match self {
+      :integer(number) => "{number}"
+      :category(name) => name
+    }
+  }
+}
+
+// A value for each field, by the field's name.
+pub type Input = Map<Text, Value>
+
+pub spec fn Field.allows(self, value: Value) -> Bool {
+  match value {
+    :integer(number) => @domain is :integers(range) and range.low <= number <= range.high
+    :category(name) => @domain is :categories(names) and names.has(name)
+  }
+}
+
+pub type SchemaError = repeated_field(Text) | field_has_no_values(Text)
+
+SchemaError is Shown {
+  fn text(self) -> Text {
+    match self {
+      :repeated_field(name) => "two fields are named {name}"
+      :field_has_no_values(name) => "the field {name} has no possible values"
+    }
+  }
+}
+
+// The fields of an input. Every combination of their values is a possible input.
+pub type Schema { axes: Frozen<List<Axis>> }
+  claim every j in 0..@axes.size {
+    every i in 0..j { @axes[i].field.name != @axes[j].field.name }
+  }
+
+// A field with no values is refused, since there would be no inputs, and every edit would look
+// safe.
+pub fn Schema.new(fields: [Field]) -> Schema fails SchemaError {
+  claim if succeeds {
+    every input: Input {
+      result.allows(input)
+        == every field in fields { input.get(field.name) is some(value) and field.allows(value) }
+    }
+  }
+
+  var axes = List<Axis>()
+  for at, field in fields {
+    invariant axes.size == at and every i in 0..at { axes[i].field == fields[i] }
+    invariant every j in 0..at {
+      every i in 0..j { axes[i].field.name != axes[j].field.name }
+    }
+
+    if axes.any(axis => axis.field.name == field.name) { fail :repeated_field(field.name) }
+    axis = Axis.new(field)
+    if axis.codes.is_empty() { fail :field_has_no_values(field.name) }
+    axes.push(axis)
+  }
+
+  Schema { axes: Frozen.of(axes) }
+}
+
+// Whether the input is a possible one.
+pub spec fn Schema.allows(self, input: Input) -> Bool {
+  every axis in @axes.value {
+    input.get(axis.field.name) is some(value) and axis.field.allows(value)
+  }
+}
+
+// Whether the point stands for the input.
+spec fn Schema.encodes(self, input: Input, point: [Int]) -> Bool {
+  point.size == @axes.size and every at, axis in @axes.value {
+    input.get(axis.field.name) is some(value) and axis.code_of(value) == point[at]
+  }
+}
+
+// Returns none if the input isn't a possible one.
+fn Schema.point_of(self, input: Input) -> Point? {
+  claim (result is not none) == @allows(input)
+  claim if result is some(point) { @encodes(input, point) }
+
+  var point = Point()
+  for axis in @axes.value { point.push(try axis.code_of(try input.get(axis.field.name))) }
+  point
+}
+
+fn Schema.input_at(self, point: [Int]) -> Input {
+  require point.size == @axes.size
+  claim if @everything().holds(point) { @allows(result) and @encodes(result, point) }
+
+  var input = Input()
+  for at, axis in @axes.value {
+    invariant every i in 0..at {
+      input.get(@axes[i].field.name) == @axes[i].value_of(point[i])
+    }
+
+    input[axis.field.name] = axis.value_of(point[at])
+  }
+
+  input
+}
+
+// The block of all possible inputs.
+fn Schema.everything(self) -> Block { Block { sides: @axes.map(axis => axis.codes) } }
+
+// A field whose values are numbered. An integer is its own code, and a category's code is its
+// position in `names`.
+type Axis { field: Field, codes: IntSet, names: List<Text>, positions: Map<Text, Size> }
+  claim every at, name in @names { @positions.get(name) == at }
+  claim every name, at in @positions { at < @names.size and @names[at] == name }
+  claim match @field.domain {
+    :integers(range) => @names.is_empty()
+      and every code: Int { @codes.holds(code) == (range.low <= code <= range.high) }
+    :categories(names) => (every name: Text { @positions.has(name) == names.has(name) })
+      and every code: Int { @codes.holds(code) == (0 <= code < @names.size) }
+  }
+
+fn Axis.new(field: Field) -> Axis {
+  claim result.field == field
+
+  match field.domain {
+    :integers(range) => Axis { field, codes: IntSet.of([range]), names: [], positions: Map() }
+    :categories(listed) => {
+      var names = List<Text>(), positions = Map<Text, Size>()
+      for done, name in listed {
+        invariant every at, each in names { positions.get(each) == at }
+        invariant every each, at in positions { at < names.size and names[at] == each }
+        invariant every each: Text { positions.has(each) == listed[..done].has(each) }
+
+        if positions.has(name) { continue }
+        positions[name] = names.size
+        names.push(name)
+      }
+
+      Axis { field, codes: IntSet.of([Range { low: 0, high: names.size - 1 }]), names, positions }
+    }
+  }
+}
+
+// Returns none if the field doesn't allow the value.
+fn Axis.code_of(self, value: Value) -> Int? {
+  claim (result is not none) == @field.allows(value)
+  claim if result is some(code) { @codes.holds(code) and @value_of(code) == value }
+
+  match value {
+    :integer(number) => if @field.domain is :integers(range) and range.low <= number <= range.high {
+      number
+    } else {
+      none
+    }
+    :category(name) => try @positions.get(name)
+  }
+}
+
+fn Axis.value_of(self, code: Int) -> Value {
+  if @field.domain is :integers(_) { :integer(code) } else { :category(@names[code]) }
+}

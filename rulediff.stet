@@ -2,7 +2,7 @@
 
 pub module
 
-part schema
+part schema, conditions
 
 import ./core/block { Block, Point }
 import ./core/int_set { IntSet }

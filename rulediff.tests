@@ -27,3 +27,30 @@ test "only a possible input has a point" {
   expect schema.input_at([7, 2]) == parcel(7, "asia")
   expect schema.point_of(each(parcel(0, "asia"), parcel(7, "mars"), Input())) is none
 }
+
+fn count_matching(conditions: [Condition]) -> Text { "{parcels().block_of(conditions).count()}" }
+
+test "conditions select the possible inputs that meet them all" {
+  expect count_matching([]) == "120000"
+  expect count_matching([between("grams", 11, 20), one_of("zone", ["asia", "home", "asia"])])
+    == "20"
+  expect count_matching([at_most("grams", 10), none_of("zone", ["asia"])]) == "30"
+  expect count_matching([at_least("grams", 29_991), at_most("grams", 29_992)]) == "8"
+  expect count_matching([
+    in_ranges("grams", [Range { low: 5, high: 9 }, Range { low: -3, high: 6 }]),
+  ]) == "36"
+  expect count_matching([each(at_least("grams", 30_001), one_of("zone", []))]) == "0"
+}
+
+fn complaint(condition: Condition) -> Text {
+  _ = parcels().block_of([condition]) catch e { return "{e}" }
+  "none"
+}
+
+test complaint {
+  at_most("gram", 1)        => "there's no field named gram"
+  none_of("zone", ["mars"]) => "zone has no category named mars"
+  at_most("zone", 1)        => "the test of zone is for the other kind of field"
+  one_of("grams", [])       => "the test of grams is for the other kind of field"
+  between("grams", 9, 5)    => "the range of grams from 9 to 5 is backwards"
+}

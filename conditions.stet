@@ -1,0 +1,165 @@
+// What a rule asks of an input.
+part of rulediff
+
+pub data Condition { field: Text, test: Test }
+
+pub type Test = in_ranges(List<Range>) | one_of(List<Text>) | none_of(List<Text>)
+
+// The field is from low to high, including both.
+pub fn between(field: Str, low: Int, high: Int) -> Condition {
+  in_ranges(field, [Range { low, high }])
+}
+
+pub fn at_least(field: Str, low: Int) -> Condition { between(field, low, Int.max_value()) }
+
+pub fn at_most(field: Str, high: Int) -> Condition { between(field, Int.min_value(), high) }
+
+// The field is in any of the ranges, which may overlap.
+pub fn in_ranges(field: Str, take ranges: List<Range>) -> Condition {
+  Condition { field, test: :in_ranges(ranges) }
+}
+
+pub fn one_of(field: Str, take categories: List<Text>) -> Condition {
+  Condition { field, test: :one_of(categories) }
+}
+
+pub fn none_of(field: Str, take categories: List<Text>) -> Condition {
+  Condition { field, test: :none_of(categories) }
+}
+
+pub spec fn Test.passes(self, value: Value) -> Bool {
+  match self {
+    :in_ranges(ranges) => value is :integer(number)
+      and any range in ranges { range.low <= number <= range.high }
+    :one_of(names) => value is :category(name) and names.has(name)
+    :none_of(names) => value is :category(name) and not names.has(name)
+  }
+}
+
+// An input has to meet all the conditions, so an empty list matches every input.
+pub spec fn matches(conditions: [Condition], input: Input) -> Bool {
+  every condition in conditions {
+    input.get(condition.field) is some(value) and condition.test.passes(value)
+  }
+}
+
+// Each of these is most likely a slip, which would hide a rule from the comparison if it were taken
+// to match nothing.
+pub type Problem = unknown_field | unknown_category(Text) | wrong_kind | backwards_range(Range)
+
+pub data BadCondition { field: Text, problem: Problem }
+
+BadCondition is Shown {
+  fn text(self) -> Text {
+    match @problem {
+      :unknown_field => "there's no field named {@field}"
+      :unknown_category(name) => "{@field} has no category named {name}"
+      :wrong_kind => "the test of {@field} is for the other kind of field"
+      :backwards_range(range) =>
+        "the range of {@field} from {range.low} to {range.high} is backwards"
+    }
+  }
+}
+
+pub spec fn Field.understands(self, test: Test) -> Bool {
+  match test {
+    :in_ranges(ranges) => @domain is :integers(_)
+      and every range in ranges { range.low <= range.high }
+    :one_of(names) | :none_of(names) => @domain is :categories(known)
+      and every name in names { known.has(name) }
+  }
+}
+
+pub spec fn Schema.understands(self, conditions: [Condition]) -> Bool {
+  every condition in conditions {
+    any axis in @axes.value {
+      axis.field.name == condition.field and axis.field.understands(condition.test)
+    }
+  }
+}
+
+// The block of the possible inputs that meet all the conditions.
+fn Schema.block_of(self, conditions: [Condition]) -> Block fails BadCondition {
+  claim succeeds == @understands(conditions)
+  claim if succeeds {
+    every point: Point {
+      if result.holds(point) { @everything().holds(point) }
+    }
+  }
+
+  claim if succeeds {
+    every input: Input {
+      every point: Point {
+        if @encodes(input, point) { result.holds(point) == matches(conditions, input) }
+      }
+    }
+  }
+
+  var block = @everything()
+  for done, condition in conditions {
+    invariant block.sides.size == @axes.size and @understands(conditions[..done])
+    invariant every point: Point {
+      if block.holds(point) { @everything().holds(point) }
+    }
+
+    invariant every input: Input {
+      every point: Point {
+        if @encodes(input, point) { block.holds(point) == matches(conditions[..done], input) }
+      }
+    }
+
+    at = @axes.find_where(axis => axis.field.name == condition.field)
+      else fail BadCondition { field: condition.field, problem: :unknown_field }
+    codes = @axes[at].codes_passing(condition.test) catch problem {
+      fail BadCondition { field: condition.field, problem }
+    }
+
+    block.restrict(at, codes)
+  }
+
+  block
+}
+
+fn Axis.codes_passing(self, test: Test) -> IntSet fails Problem {
+  claim succeeds == @field.understands(test)
+  claim if succeeds {
+    every code: Int {
+      if @codes.holds(code) { result.holds(code) == test.passes(@value_of(code)) }
+    }
+  }
+
+  match test {
+    :in_ranges(ranges) => {
+      if @field.domain is not :integers(_) { fail :wrong_kind }
+      if ranges.first_where(range => range.low > range.high) is some(range) {
+        fail :backwards_range(range)
+      }
+
+      IntSet.of(ranges)
+    }
+    :one_of(names) => @codes_named(names)
+    :none_of(names) => @codes.difference(@codes_named(names))
+  }
+}
+
+fn Axis.codes_named(self, names: [Text]) -> IntSet fails Problem {
+  claim succeeds
+    == (@field.domain is :categories(known) and every name in names { known.has(name) })
+  claim if succeeds {
+    every code in 0..@names.size { result.holds(code) == names.has(@names[code]) }
+  }
+
+  if @field.domain is not :categories(_) { fail :wrong_kind }
+  var ranges = List<Range>()
+  for done, name in names {
+    invariant every each in names[..done] { @positions.has(each) }
+    invariant every code in 0..@names.size {
+      int_set.covered(ranges, code) == names[..done].has(@names[code])
+    }
+
+    code = @positions.get(name) else fail :unknown_category(name)
+    ranges.push(Range { low: code, high: code })
+  }
+
+  IntSet.of(ranges)
+}

@@ -5,6 +5,20 @@ pub data Condition { field: Text, test: Test }
 
 pub type Test = in_ranges(List<Range>) | one_of(List<Text>) | none_of(List<Text>)
 
+Condition is Shown {
+  fn text(self) -> Text {
+    match @test {
+      :in_ranges(ranges) => "{@field} in [{ranges.map(range_text).join(", ")}]"
+      :one_of(names) => "{@field} in [{names.join(", ")}]"
+      :none_of(names) => "{@field} not in [{names.join(", ")}]"
+    }
+  }
+}
+
+fn range_text(range: Range) -> Text {
+  if range.low == range.high { "{range.low}" } else { "{range.low} to {range.high}" }
+}
+
 // The field is from low to high, including both.
 pub fn between(field: Str, low: Int, high: Int) -> Condition {
   in_ranges(field, [Range { low, high }])

@@ -2,8 +2,9 @@
 
 pub module
 
-part schema, conditions
+part schema, conditions, region
 
+import big { Nat }
 import ./core/block { Block, Point }
 import ./core/int_set { IntSet }
 

@@ -54,3 +54,24 @@ test complaint {
   one_of("grams", [])       => "the test of grams is for the other kind of field"
   between("grams", 9, 5)    => "the range of grams from 9 to 5 is backwards"
 }
+
+fn region_of(conditions: [Condition]) -> Region {
+  Region { schema: parcels(), block: parcels().block_of(conditions) }
+}
+
+test "a region has an example, a count and a description" {
+  region =
+    region_of([at_most("grams", 9), at_least("grams", 5), one_of("zone", ["america", "europe"])])
+  expect region.example() == parcel(5, "europe") and "{region.count()}" == "10"
+  expect region.conditions() == [between("grams", 5, 9), one_of("zone", ["europe", "america"])]
+  expect region.has(parcel(9, "america"))
+  expect not region.has(each(parcel(10, "america"), parcel(9, "asia"), parcel(9, "mars"), Input()))
+}
+
+test "a description leaves out whole fields, and takes the shorter list of categories" {
+  expect "{region_of([at_least("grams", 0)])}" == "any input"
+  expect "{region_of([one_of("zone", ["home", "asia", "america"])])}" == "zone not in [europe]"
+  weights = in_ranges("grams", [Range { low: 9, high: 9 }, Range { low: 1, high: 4 }])
+  expect "{region_of([one_of("zone", ["home"]), weights])}"
+    == "grams in [1 to 4, 9] and zone in [home]"
+}

@@ -49,7 +49,8 @@ pub fn IntSet.is_empty(self) -> Bool { @ranges.is_empty() }
 pub fn IntSet.has(self, value: Int) -> Bool {
   claim result == @holds(value)
 
-  @ranges.any(range => range.low <= value <= range.high)
+  at = @ranges.partition_point(range => range.high < value)
+  @ranges.get(at) is some(range) and range.low <= value
 }
 
 pub fn IntSet.intersection(self, other: IntSet) -> IntSet {

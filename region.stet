@@ -1,0 +1,91 @@
+// The sets of inputs that a report lists.
+part of rulediff
+
+// A set of possible inputs that a list of conditions describes. It's never empty.
+pub type Region { schema: Schema, block: Block }
+  claim @block.sides.size == @schema.axes.size and not @block.is_empty()
+  claim every point: Point {
+    if @block.holds(point) { @schema.everything().holds(point) }
+  }
+
+pub spec fn Region.holds(self, input: Input) -> Bool {
+  every at, axis in @schema.axes.value {
+    input.get(axis.field.name) is some(value)
+      and axis.code_of(value) is some(code)
+      and @block.sides[at].holds(code)
+  }
+}
+
+// An input that lacks a field, or has a value that the schema doesn't allow, is in no region.
+pub fn Region.has(self, input: Input) -> Bool {
+  claim result == @holds(input)
+
+  @schema.point_of(input) is some(point) and @block.has(point)
+}
+
+// The input with the region's lowest integer and earliest category in each field.
+pub fn Region.example(self) -> Input {
+  claim @holds(result)
+
+  @schema.input_at(@block.corner())
+}
+
+// The number of inputs in the region.
+pub fn Region.count(self) -> Nat {
+  claim result.value() == block.volume(@block.sides)
+
+  @block.count()
+}
+
+// Describes the region, with a condition for each field that it narrows. They can be used as a
+// rule's conditions, or as an intended region.
+pub fn Region.conditions(self) -> List<Condition> {
+  claim every input: Input {
+    if @schema.allows(input) { matches(result, input) == @holds(input) }
+  }
+
+  var conditions = List<Condition>()
+  for at, axis in @schema.axes.value {
+    invariant every input: Input {
+      if @schema.allows(input) {
+        matches(conditions, input) == every done, each in @schema.axes[..at] {
+          input.get(each.field.name) is some(value)
+            and each.code_of(value) is some(code)
+            and @block.sides[done].holds(code)
+        }
+      }
+    }
+
+    side = @block.sides[at]
+    if axis.codes.is_within(side) { continue }
+    conditions.push(Condition { field: axis.field.name, test: axis.test_for(side) })
+  }
+
+  conditions
+}
+
+fn Axis.test_for(self, codes: IntSet) -> Test {
+  claim every code: Int {
+    if @codes.holds(code) { result.passes(@value_of(code)) == codes.holds(code) }
+  }
+
+  if @field.domain is :integers(_) { return :in_ranges(codes.ranges) }
+  var inside = List<Text>(), outside = List<Text>()
+  for code, name in @names {
+    invariant every at, each in @names {
+      inside.has(each) == (at < code and codes.holds(at))
+        and outside.has(each) == (at < code and not codes.holds(at))
+    }
+
+    if codes.has(code) { inside.push(name) } else { outside.push(name) }
+  }
+
+  if inside.size <= outside.size { :one_of(inside) } else { :none_of(outside) }
+}
+
+Region is Shown {
+  fn text(self) -> Text {
+    conditions = @conditions()
+    if conditions.is_empty() { "any input" } else { conditions.map(each => "{each}").join(" and ") }
+  }
+}

@@ -1,0 +1,157 @@
+// What a rule list and a report mean, in the terms that the claims use. None of this is compiled.
+part of rulediff
+
+pub spec fn are_understood<Outcome: Owned>(schema: Schema, rules: [Rule<Outcome>]) -> Bool {
+  every rule in rules { schema.understands(rule.when) }
+}
+
+pub spec fn first_match<Outcome: Owned>(rules: [Rule<Outcome>], input: Input) -> Int? {
+  rules.find_where(rule => matches(rule.when, input))
+}
+
+pub spec fn outcome_differs<Outcome: Owned + Equal>(
+  old_rules: [Rule<Outcome>],
+  new_rules: [Rule<Outcome>],
+  input: Input,
+) -> Bool {
+  match (first_match(old_rules, input), first_match(new_rules, input)) {
+    (some(i), some(j)) => old_rules[i].outcome != new_rules[j].outcome
+    (none, none) => false
+    else => true
+  }
+}
+
+pub spec fn Report.findings(self) -> Findings<Outcome> {
+  match self {
+    :complete(found) | :incomplete(found) => found
+  }
+}
+
+// How many of the regions have the input.
+pub spec fn times_listed<Outcome: Owned>(changes: [Change<Outcome>], input: Input) -> Int {
+  changes.count(change => change.region.holds(input))
+}
+
+// Whether each change has the right winners, example and count, and the total is their sum.
+pub spec fn is_described<Outcome: Owned>(
+  found: Findings<Outcome>,
+  old_rules: [Rule<Outcome>],
+  new_rules: [Rule<Outcome>],
+) -> Bool {
+  found.count.value() == found.changes.sum(change => change.count.value())
+    and every change in found.changes {
+      change.region.holds(change.example)
+        and change.count.value() == block.volume(change.region.block.sides)
+        and every input: Input {
+          if change.region.holds(input) {
+            names_rule(change.before, old_rules, first_match(old_rules, input))
+              and names_rule(change.after, new_rules, first_match(new_rules, input))
+          }
+        }
+    }
+}
+
+spec fn names_rule<Outcome: Owned>(
+  winner: Winner<Outcome>?,
+  rules: [Rule<Outcome>],
+  index: Int?,
+) -> Bool {
+  at = index else return winner is none
+  winner is some(named)
+    and named.index == at
+    and 0 <= at < rules.size
+    and named.name == rules[at].name
+    and identical(named.outcome, rules[at].outcome)
+}
+
+// The rest ties those terms to the points, rows and pieces that the search works with.
+
+spec fn stands_for<Outcome: Owned>(
+  row: Row<Outcome?>,
+  schema: Schema,
+  rule: Rule<Outcome>,
+) -> Bool {
+  identical(row.outcome, some(rule.outcome))
+    and (every point: Point {
+      if row.block.holds(point) { schema.everything().holds(point) }
+    })
+    and every input: Input {
+      every point: Point {
+        if schema.encodes(input, point) { row.block.holds(point) == matches(rule.when, input) }
+      }
+    }
+}
+
+spec fn stand_for<Outcome: Owned>(
+  rows: [Row<Outcome?>],
+  schema: Schema,
+  rules: [Rule<Outcome>],
+) -> Bool {
+  rows.size == rules.size + 1
+    and (every at, rule in rules { stands_for(rows[at], schema, rule) })
+    and rows[rules.size].outcome is none
+    and rows[rules.size].block == schema.everything()
+}
+
+spec fn fits(block: Block, schema: Schema) -> Bool {
+  block.sides.size == schema.axes.size and not block.is_empty() and every point: Point {
+    if block.holds(point) { schema.everything().holds(point) }
+  }
+}
+
+spec fn is_made_from<Outcome: Owned>(
+  change: Change<Outcome>,
+  piece: Piece,
+  schema: Schema,
+  old_rules: [Rule<Outcome>],
+  new_rules: [Rule<Outcome>],
+) -> Bool {
+  identical(change.region.schema, schema)
+    and change.region.block == piece.block
+    and change.region.holds(change.example)
+    and change.count.value() == block.volume(piece.block.sides)
+    and names_rule(
+      change.before,
+      old_rules,
+      if piece.old_row < old_rules.size { piece.old_row } else { none },
+    )
+    and names_rule(
+      change.after,
+      new_rules,
+      if piece.new_row < new_rules.size { piece.new_row } else { none },
+    )
+}
+
+proof fn same_winner<Outcome: Owned>(
+  rows: [Row<Outcome?>],
+  schema: Schema,
+  rules: [Rule<Outcome>],
+  input: Input,
+  point: Point,
+) {
+  require stand_for(rows, schema, rules), schema.encodes(input, point)
+  claim search.winner(rows, point) == (first_match(rules, input) else rules.size)
+
+  prove schema.everything().holds(point)
+  prove every at, rule in rules { rows[at].block.holds(point) == matches(rule.when, input) }
+}
+
+proof fn piece_fits<Outcome: Owned>(
+  block: Block,
+  schema: Schema,
+  rows: [Row<Outcome?>],
+  rules: [Rule<Outcome>],
+) {
+  require stand_for(rows, schema, rules), not block.is_empty()
+  require every point: Point {
+    if block.holds(point) { search.winner(rows, point) is not none }
+  }
+
+  claim fits(block, schema)
+
+  prove every point: Point {
+    if block.holds(point) { schema.everything().holds(point) }
+  }
+
+  prove block.holds(block.corner())
+}

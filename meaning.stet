@@ -51,6 +51,34 @@ pub spec fn is_described<Outcome: Owned>(
     }
 }
 
+pub spec fn changes_outside<Outcome: Owned + Equal>(
+  schema: Schema,
+  old_rules: [Rule<Outcome>],
+  new_rules: [Rule<Outcome>],
+  intended: [List<Condition>],
+  input: Input,
+) -> Bool {
+  schema.allows(input)
+    and outcome_differs(old_rules, new_rules, input)
+    and not intended.any(region => matches(region, input))
+}
+
+// Whether the report lists only changes outside the intended regions, and each just once. If it's
+// complete, it has to list them all.
+pub spec fn is_true_report<Outcome: Owned + Equal>(
+  report: Report<Outcome>,
+  schema: Schema,
+  old_rules: [Rule<Outcome>],
+  new_rules: [Rule<Outcome>],
+  intended: [List<Condition>],
+) -> Bool {
+  is_described(report.findings(), old_rules, new_rules) and every input: Input {
+    is_changed = changes_outside(schema, old_rules, new_rules, intended, input)
+    times = times_listed(report.findings().changes, input)
+    if report is :complete(_) { times == Int(is_changed) } else { times <= Int(is_changed) }
+  }
+}
+
 spec fn names_rule<Outcome: Owned>(
   winner: Winner<Outcome>?,
   rules: [Rule<Outcome>],
@@ -66,6 +94,14 @@ spec fn names_rule<Outcome: Owned>(
 
 // The rest ties those terms to the points, rows and pieces that the search works with.
 
+spec fn agrees(block: Block, schema: Schema, conditions: [Condition]) -> Bool {
+  every input: Input {
+    every point: Point {
+      if schema.encodes(input, point) { block.holds(point) == matches(conditions, input) }
+    }
+  }
+}
+
 spec fn stands_for<Outcome: Owned>(
   row: Row<Outcome?>,
   schema: Schema,
@@ -75,11 +111,7 @@ spec fn stands_for<Outcome: Owned>(
     and (every point: Point {
       if row.block.holds(point) { schema.everything().holds(point) }
     })
-    and every input: Input {
-      every point: Point {
-        if schema.encodes(input, point) { row.block.holds(point) == matches(rule.when, input) }
-      }
-    }
+    and agrees(row.block, schema, rule.when)
 }
 
 spec fn stand_for<Outcome: Owned>(

@@ -11,7 +11,7 @@
 
 pub module
 
-part schema, conditions, region, meaning
+part schema, conditions, region, report, meaning
 
 import big { Nat }
 import ./core/block { Block, Point }
@@ -49,8 +49,12 @@ pub data Findings<Outcome: Owned> { changes: List<Change<Outcome>>, count: Nat }
 // have changed too, even if it lists none.
 pub type Report<Outcome: Owned> = complete(Findings<Outcome>) | incomplete(Findings<Outcome>)
 
+// What an edit does outside the intended regions. `escapes` has the changes out there, and at least
+// one. It's `undecided` if the budget ran out before any was found.
+pub type Verdict<Outcome: Owned> = confined | escapes(Report<Outcome>) | undecided
+
 // Where a condition was given, with its position in that list, from 0.
-pub type Place = old_rule(Size) | new_rule(Size)
+pub type Place = old_rule(Size) | new_rule(Size) | intended(Size)
 
 pub data RuleError { place: Place, cause: BadCondition }
 
@@ -59,6 +63,7 @@ RuleError is Shown {
     match @place {
       :old_rule(index) => "old rule at index {index}: {@cause}"
       :new_rule(index) => "new rule at index {index}: {@cause}"
+      :intended(index) => "intended region at index {index}: {@cause}"
     }
   }
 }
@@ -80,106 +85,38 @@ pub fn compare<Outcome: Owned + Copy + Equal>(
     }
   }
 
-  old_rows = rows_of(schema, old_rules, index => :old_rule(index))
-  new_rows = rows_of(schema, new_rules, index => :new_rule(index))
-  Found { pieces, is_complete } = search.search(old_rows, new_rows, [], budget)
-  spec found = pieces
-  prove every piece in pieces { fits(piece.block, schema) } by {
-    piece_fits(piece.block, schema, old_rows, old_rules)
-  }
-
-  findings = findings_of(schema, old_rules, new_rules, pieces)
-  prove every input: Input {
-    is_changed = schema.allows(input) and outcome_differs(old_rules, new_rules, input)
-    times = times_listed(findings.changes, input)
-    (if is_complete { times == Int(is_changed) } else { times <= Int(is_changed) })
-      and every change in findings.changes {
-        if change.region.holds(input) {
-          names_rule(change.before, old_rules, first_match(old_rules, input))
-            and names_rule(change.after, new_rules, first_match(new_rules, input))
-        }
-      }
-  } by {
-    if schema.point_of(input) is some(point) {
-      same_winner(old_rows, schema, old_rules, input, point)
-      same_winner(new_rows, schema, new_rules, input, point)
-      prove every at, change in findings.changes {
-        change.region.holds(input) == found[at].block.holds(point)
-      }
-
-      prove times_listed(findings.changes, input) == search.times_found(found, point)
-      prove search.is_wanted(old_rows, new_rows, [], point)
-        == outcome_differs(old_rules, new_rules, input)
-    } else {
-      prove every change in findings.changes { not change.region.holds(input) }
-    }
-  }
-
-  if is_complete { :complete(findings) } else { :incomplete(findings) }
+  report_outside(schema, old_rules, new_rules, [], budget)
 }
 
-// A row for each rule, and then one more for the inputs that no rule matches.
-fn rows_of<Outcome: Owned + Copy>(
-  schema: Schema,
-  rules: [Rule<Outcome>],
-  place_of: fn(Size) -> Place,
-) -> List<Row<Outcome?>> {
-  claim succeeds == are_understood(schema, rules)
-  claim if succeeds { stand_for(result, schema, rules) }
-
-  var rows = List<Row<Outcome?>>()
-  for index, rule in rules {
-    invariant rows.size == index and are_understood(schema, rules[..index])
-    invariant every at, row in rows { stands_for(row, schema, rules[at]) }
-
-    block = schema.block_of(rule.when) catch cause {
-      fail RuleError { place: place_of(index), cause }
-    }
-
-    rows.push(Row { block, outcome: some(rule.outcome) })
-  }
-
-  rows.push(Row { block: schema.everything(), outcome: none })
-  rows
-}
-
-fn findings_of<Outcome: Owned + Copy>(
+// Checks that an edit changes nothing outside the intended regions, each of which is a list of
+// conditions. With no regions, it checks that nothing changes at all.
+pub fn check_edit<Outcome: Owned + Copy + Equal>(
   schema: Schema,
   old_rules: [Rule<Outcome>],
   new_rules: [Rule<Outcome>],
-  take pieces: List<Piece>,
-) -> Findings<Outcome> {
-  proved require every piece in pieces { fits(piece.block, schema) }
-  claim result.count.value() == result.changes.sum(change => change.count.value())
-  claim result.changes.size == (old pieces).size
-  claim every at, change in result.changes {
-    is_made_from(change, (old pieces)[at], schema, old_rules, new_rules)
-  }
-
-  var changes = List<Change<Outcome>>(), total = Nat.zero()
-  for done, piece in take pieces {
-    invariant changes.size == done and total.value() == changes.sum(change => change.count.value())
-    invariant every at, change in changes {
-      is_made_from(change, (old pieces)[at], schema, old_rules, new_rules)
+  intended: [List<Condition>],
+  budget: Size = default_budget,
+) -> Verdict<Outcome> fails RuleError {
+  claim succeeds
+    == (are_understood(schema, old_rules)
+      and are_understood(schema, new_rules)
+      and every region in intended { schema.understands(region) })
+  claim if succeeds and result is :confined {
+    every input: Input {
+      not changes_outside(schema, old_rules, new_rules, intended, input)
     }
-
-    Piece { block, old_row, new_row } = take piece
-    region = Region { schema, block }
-    (example, count) = (region.example(), region.count())
-    total = total.add(count)
-    changes.push(Change {
-      region,
-      before: winner_at(old_rules, old_row),
-      after: winner_at(new_rules, new_row),
-      example,
-      count,
-    })
   }
 
-  Findings { changes, count: total }
-}
+  claim if succeeds and result is :escapes(report) {
+    is_true_report(report, schema, old_rules, new_rules, intended)
+      and report.findings().changes.first() is some(change)
+      and changes_outside(schema, old_rules, new_rules, intended, change.example)
+  }
 
-fn winner_at<Outcome: Owned + Copy>(rules: [Rule<Outcome>], row: Size) -> Winner<Outcome>? {
-  rule = try rules.get(row)
-  Winner { index: row, name: rule.name, outcome: rule.outcome }
+  report = report_outside(schema, old_rules, new_rules, intended, budget)
+  match report {
+    :complete(found) if found.changes.is_empty() => :confined
+    :incomplete(found) if found.changes.is_empty() => :undecided
+    else => :escapes(report)
+  }
 }

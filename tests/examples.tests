@@ -1,7 +1,7 @@
 // Worked examples, through the interface that a user sees.
 import rulediff {
   BadCondition, Change, Findings, Report, Rule, RuleError, Schema, Value, Winner, at_least, at_most,
-  between, category_field, compare, integer_field, one_of,
+  between, category_field, check_edit, compare, integer_field, one_of,
 }
 
 fn tickets() -> Schema {
@@ -91,4 +91,29 @@ test "a bad condition is refused with its place, even if no input reaches it" {
 test "a report is incomplete if the budget runs out, even if it lists nothing" {
   expect compare(tickets(), [child()], [senior()], budget: 0) is :incomplete(found)
     and found.changes.is_empty()
+}
+
+test "an edit is confined if its changes are all in the intended regions" {
+  (before, after) = ([child(), senior(), standard()], [sunday(), child(), senior(), standard()])
+  expect check_edit(tickets(), before, after, [[one_of("day", ["sunday"])]]) is :confined
+  expect check_edit(tickets(), before, after, [[at_most("age", 40)], [at_least("age", 41)]])
+    is :confined
+  expect check_edit(tickets(), before, before, []) is :confined
+}
+
+test "an edit that escapes is reported with just the changes outside" {
+  (before, after) = ([child(), senior(), standard()], [sunday(), child(), senior(), standard()])
+  intended = [one_of("day", ["sunday"]), between("age", 12, 119)]
+  :escapes(:complete(found)) =
+    check_edit(tickets(), before, after, [intended]) else panic("it should escape")
+  expect found.changes.map(change => "{change.region}")
+    == ["age in [0 to 11] and day in [sunday]", "age in [120] and day in [sunday]"]
+}
+
+test "an edit isn't passed if the budget runs out, or if the intended region is mistyped" {
+  expect check_edit(tickets(), [child()], [senior()], [], budget: 0) is :undecided
+  expect check_edit(tickets(), [child()], [child()], [[], [at_most("agee", 1)]]) fails RuleError {
+    place: :intended(1),
+    ..,
+  }
 }

@@ -1,0 +1,168 @@
+// Compares reports with what's found by running both lists on every input of a small schema.
+import rulediff {
+  Condition, Findings, Input, Range, Report, Rule, Schema, Value, Winner, category_field,
+  check_edit, compare, in_ranges, integer_field, none_of, one_of,
+}
+
+// x and y are from -2 to 2, so a range can also reach past them, or miss them.
+type End = Int where -3 <= it <= 3
+type Color = red | green | blue
+type Price = Int where 0 <= it <= 2
+
+type Clause = x(End, End) | y(End, End) | x_or(End, End) | color(List<Color>) | not_color(Color)
+type Clauses = List<Clause> where it.size <= 3
+data Line { clauses: Clauses, price: Price }
+type Lines = List<Line> where it.size <= 8
+data Case { x: Int, y: Int, color: Color }
+
+// The model.
+
+fn all_cases() -> List<Case> {
+  List.filled_by(75, n => Case { x: n % 5 - 2, y: n / 5 % 5 - 2, color: Color.all[n / 25] })
+}
+
+fn meets(case: Case, clauses: [Clause]) -> Bool {
+  clauses.all(clause => match clause {
+    :x(a, b) => a <= case.x <= b or b <= case.x <= a
+    :y(a, b) => a <= case.y <= b or b <= case.y <= a
+    :x_or(a, b) => case.x == a or case.x == b
+    :color(colors) => colors.has(case.color)
+    :not_color(color) => case.color != color
+  })
+}
+
+fn winner(lines: [Line], case: Case) -> Winner<Int>? {
+  index = try lines.find_where(line => meets(case, line.clauses))
+  Winner { index, name: "line {index}", outcome: lines[index].price }
+}
+
+fn changed_cases(before: [Line], after: [Line]) -> List<Case> {
+  all_cases().filter(case => winner(before, case)?.outcome != winner(after, case)?.outcome)
+}
+
+// The same things, as the package takes them.
+
+fn schema() -> Schema {
+  Schema.new([
+    integer_field("x", -2, 2),
+    category_field("color", ["red", "green", "blue"]),
+    integer_field("y", -2, 2),
+  ])
+}
+
+fn input_of(case: Case) -> Input {
+  Map.of_pairs([
+    ("x", Value.integer(case.x)),
+    ("y", Value.integer(case.y)),
+    ("color", Value.category(case.color.name)),
+  ])
+}
+
+fn conditions_of(clauses: [Clause]) -> List<Condition> {
+  clauses.map(clause => match clause {
+    :x(a, b) => in_ranges("x", [Range { low: min(a, b), high: max(a, b) }])
+    :y(a, b) => in_ranges("y", [Range { low: min(a, b), high: max(a, b) }])
+    :x_or(a, b) => in_ranges("x", [Range { low: a, high: a }, Range { low: b, high: b }])
+    :color(colors) => one_of("color", colors.map(color => "{color.name}"))
+    :not_color(color) => none_of("color", [color.name])
+  })
+}
+
+fn rules_of(lines: [Line]) -> List<Rule<Int>> {
+  List.filled_by(lines.size, at => Rule<Int> {
+    name: "line {at}",
+    when: conditions_of(lines[at].clauses),
+    outcome: lines[at].price,
+  })
+}
+
+// Checks all that the findings say, and returns the cases in them, once for each region.
+fn checked_cases(found: Findings<Int>, before: [Line], after: [Line]) -> List<Case> {
+  var listed = List<Case>()
+  for case in all_cases() {
+    input = input_of(case)
+    for change in found.changes {
+      if not change.region.has(input) { continue }
+      expect change.before == winner(before, case) and change.after == winner(after, case)
+      listed.push(case)
+    }
+  }
+
+  for change in found.changes {
+    inside = all_cases().map(input_of).filter(input => change.region.has(input))
+    expect inside.has(change.example) and "{change.count}" == "{inside.size}"
+  }
+
+  expect "{found.count}" == "{listed.size}"
+  expect found.changes
+    .map(change => (change.before?.index else before.size, change.after?.index else after.size))
+    .is_sorted()
+  listed
+}
+
+fn expect_exact(before: [Line], after: [Line]) {
+  :complete(found) =
+    compare(schema(), rules_of(before), rules_of(after)) else panic("the budget is ample")
+  expect checked_cases(found, before, after) == changed_cases(before, after)
+
+  // The regions' own conditions describe the whole of the edit.
+  intended = found.changes.map(change => change.region.conditions())
+  expect check_edit(schema(), rules_of(before), rules_of(after), intended) is :confined
+}
+
+test "unrelated lists" (before: Lines, after: Lines) { expect_exact(before, after) }
+
+type Edit = insert(u8, Line) | remove(u8) | swap(u8, u8) | repeat(u8, u8) | reprice(u8, Price)
+type Edits = List<Edit> where it.size <= 3
+
+test "a list with a few edits" (first: Line, rest: Lines, edits: Edits) {
+  before = [first] + rest
+  var after = copy before
+  for step in edits {
+    if after.is_empty() { break }
+    size = after.size
+    match step {
+      :insert(at, line) => after.insert(Int(at) % (size + 1), line)
+      :remove(at) => _ = after.remove(Int(at) % size)
+      :swap(a, b) => after.swap(Int(a) % size, Int(b) % size)
+      :repeat(source, at) => after.insert(Int(at) % (size + 1), after[Int(source) % size])
+      :reprice(at, price) => after[Int(at) % size].price = price
+    }
+  }
+
+  expect_exact(before, after)
+}
+
+test "an intended region" (before: Lines, after: Lines, first: Clauses, second: Clauses) {
+  outside =
+    changed_cases(before, after).filter(case => not meets(case, first) and not meets(case, second))
+  intended = [conditions_of(first), conditions_of(second)]
+  verdict = check_edit(schema(), rules_of(before), rules_of(after), intended)
+  if outside.is_empty() {
+    expect verdict is :confined
+  } else {
+    expect verdict is :escapes(:complete(found)) and checked_cases(found, before, after) == outside
+  }
+}
+
+test "a larger budget only adds to a report, until it's complete" (before: Lines, after: Lines) {
+  changed = changed_cases(before, after)
+  var budget = 1, listed_so_far = List<Case>()
+  loop {
+    report = compare(schema(), rules_of(before), rules_of(after), budget)
+    found = match report {
+      :complete(all) | :incomplete(all) => all
+    }
+
+    listed = checked_cases(found, before, after)
+    expect listed == changed.filter(case => listed.has(case))
+    expect listed_so_far.all(case => listed.has(case))
+    if report is :complete(_) {
+      expect listed == changed
+      return
+    }
+
+    expect budget < 1_000_000
+    (budget, listed_so_far) = (budget * 3, listed)
+  }
+}

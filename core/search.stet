@@ -5,6 +5,7 @@
 import ./block { Block, Point }
 import ./budget { Budget, OutOfBudget }
 import ./carve { carve, is_blocked, times_held }
+import ./rivals { Rivals, twins }
 
 pub data Row<Outcome: Owned> { block: Block, outcome: Outcome }
 
@@ -66,7 +67,10 @@ pub fn search<Outcome: Owned + Equal>(
   }
 
   var pieces = List<Piece>(), budget = Budget.new(steps)
-  for i in 0..old_rows.size {
+  var rivals = Rivals.new(twins(new_rows, old_rows))
+  spec twins_of_new = rivals.twins_of_new
+  for i, twin in twins(old_rows, new_rows) {
+    invariant rivals.old_row == i and rivals.twins_of_new == twins_of_new
     invariant are_attributed(pieces, old_rows, new_rows)
     invariant every point: Point {
       times_found(pieces, point) == Int(
@@ -76,12 +80,19 @@ pub fn search<Outcome: Owned + Equal>(
       )
     }
 
-    for j in 0..new_rows.size {
+    columns = rivals.next_row(twin)
+    prove every point: Point {
+      if winner(old_rows, point) == i and winner(new_rows, point) is some(j) {
+        j <= twin and i <= twins_of_new[j] and columns.has(j)
+      }
+    }
+
+    for done, j in columns {
       invariant are_attributed(pieces, old_rows, new_rows)
       invariant every point: Point {
         times_found(pieces, point) == Int(
           is_wanted(old_rows, new_rows, ignored, point)
-            and is_before(old_rows, new_rows, i, j, point)
+            and is_done(old_rows, new_rows, i, columns[..done], point)
         )
       }
 
@@ -102,17 +113,17 @@ pub fn search<Outcome: Owned + Equal>(
   Found { pieces, is_complete: true }
 }
 
-// Whether the search gets to the point's two winners before it gets to rows i and j.
-spec fn is_before<Outcome: Owned>(
+// Whether the point's old winner is above row i, or is row i with a new winner in `columns`.
+spec fn is_done<Outcome: Owned>(
   old_rows: [Row<Outcome>],
   new_rows: [Row<Outcome>],
   i: Int,
-  j: Int,
+  columns: [Size],
   point: [Int],
 ) -> Bool {
   old_row = winner(old_rows, point) else return false
   new_row = winner(new_rows, point) else return false
-  old_row < i or (old_row == i and new_row < j)
+  old_row < i or (old_row == i and any j in columns { j == new_row })
 }
 
 // Adds the pieces in which old row i and new row j both win, if their outcomes differ.

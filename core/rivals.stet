@@ -1,0 +1,83 @@
+// Picks the pairs of an old row and a new row that can win on the same point.
+//
+// A row's twin is the first row of the other list that has the same block. Wherever a row wins, its
+// twin matches too, so the other list's winner is the twin or a row above it. After a small edit
+// nearly every row has a twin, which leaves about one pair for each row, instead of all pairs.
+import ./block { Block }
+import ./search { Row }
+
+// For each row, the position of its twin among the others, or their number if it has none.
+pub fn twins<Outcome: Owned>(rows: [Row<Outcome>], others: [Row<Outcome>]) -> List<Size> {
+  claim result.size == rows.size
+  claim every at, twin in result { twin >= others.size or others[twin].block == rows[at].block }
+
+  var positions = Map<Block, Size>()
+  for at, other in reverse others {
+    invariant every block, position in positions {
+      position < others.size and others[position].block == block
+    }
+
+    positions[other.block] = at
+  }
+
+  rows.map(row => positions.get(row.block) else others.size)
+}
+
+// Goes down the old rows, and keeps track of the new rows whose twins it hasn't yet passed. The new
+// rows from j up to `skip[j]` are known to be passed, so they aren't looked at again.
+pub type Rivals {
+  pub readonly old_row: Size,
+  pub readonly twins_of_new: List<Size>,
+  skip: List<Size>,
+}
+  claim @skip.size == @twins_of_new.size + 1
+  claim every j, end in @skip {
+    j <= end <= @twins_of_new.size and every passed in j..end { @twins_of_new[passed] < @old_row }
+  }
+
+pub fn Rivals.new(take twins_of_new: List<Size>) -> Rivals {
+  claim result.old_row == 0 and result.twins_of_new == old twins_of_new
+
+  skip: List<Size> = List.filled_by(twins_of_new.size + 1, j => j)
+  Rivals { old_row: 0, twins_of_new, skip }
+}
+
+// Lists the new rows that can win along with the current old row, whose twin is given, and moves on
+// to the next old row.
+pub fn Rivals.next_row(edit self, twin: Size) -> List<Size> {
+  claim @old_row == old @old_row + 1 and @twins_of_new == old @twins_of_new
+  claim every b, j in result {
+    j < @twins_of_new.size and every a in 0..b { result[a] < j }
+  }
+
+  claim every j, its_twin in @twins_of_new {
+    if j <= twin and its_twin >= old @old_row { result.has(j) }
+  }
+
+  var rivals = List<Size>(), at = 0
+  loop {
+    invariant 0 <= at <= @twins_of_new.size and @skip.size == @twins_of_new.size + 1
+    invariant every j, end in @skip {
+      j <= end <= @twins_of_new.size and every passed in j..end { @twins_of_new[passed] < @old_row }
+    }
+
+    invariant every b, j in rivals {
+      j < at and every a in 0..b { rivals[a] < j }
+    }
+
+    invariant every j in 0..at { @twins_of_new[j] < @old_row or rivals.has(j) }
+    decreases (@twins_of_new.size - at, @twins_of_new.size - @skip[at])
+
+    candidate = @skip[at]
+    if candidate == @twins_of_new.size or candidate > twin { break }
+    if @twins_of_new[candidate] < @old_row {
+      @skip[at] = @skip[candidate + 1]
+    } else {
+      rivals.push(candidate)
+      at = candidate + 1
+    }
+  }
+
+  @old_row += 1
+  rivals
+}

@@ -1,0 +1,41 @@
+// How the work grows. A budget counts steps, so these don't depend on the machine's speed.
+import rulediff { Rule, Schema, at_least, at_most, between, compare, integer_field }
+
+test "a small edit of a long list takes steps in proportion to its length" {
+  schema = Schema.new([integer_field("x", 0, 9_999), integer_field("y", 0, 9_999)])
+
+  // Every rule overlaps every other.
+  before =
+    List.filled_by(2_000, n => Rule { when: [at_most("x", n), at_least("y", n)], outcome: n })
+  var after = copy before
+  after.swap(1_000, 1_001)
+  after[1_500].outcome = -1
+  :complete(found) =
+    compare(schema, before, after, budget: 100 * before.size) else panic("it took too many steps")
+  expect found.changes.map(change => "{change.region}")
+    == ["x in [1000] and y in [1001 to 9999]", "x in [1500] and y in [1500 to 9999]"]
+}
+
+// With each of n pairs of fields, a rule matches if both are 1. That leaves 2^n separate regions.
+fn pair_rules(n: Size) -> (Schema, List<Rule<Int>>) {
+  schema = Schema.new(List.filled_by(2 * n, at => integer_field("f{at}", 0, 1)))
+  (
+    schema,
+    List.filled_by(n, at => Rule {
+      when: [between("f{2 * at}", 1, 1), between("f{2 * at + 1}", 1, 1)],
+      outcome: 0,
+    }),
+  )
+}
+
+test "the budget stops a report that would be astronomically long" {
+  (schema, rules) = pair_rules(60)
+  report = compare(schema, rules, rules + [Rule { outcome: 1 }], budget: 2_000_000)
+  expect report is :incomplete(found) and 1 <= found.changes.size <= 100
+}
+
+test "many regions add up to the count that arithmetic gives" {
+  (schema, rules) = pair_rules(8)
+  report = compare(schema, rules, rules + [Rule { outcome: 1 }])
+  expect report is :complete(found) and "{found.count}" == "{3.pow(8)}"
+}

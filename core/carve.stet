@@ -1,10 +1,10 @@
 // Cuts some blocks, the blockers, out of another, and lists what's left as blocks that don't
 // overlap.
 //
-// Taking the blockers out in order can shatter a block into millions of pieces, only for a later
-// blocker to cover them all. So this works as a SAT solver does: it first takes out every blocker
-// that leaves the block in one piece, and only then splits it, along the blocker that comes closest
-// to covering it.
+// Taking the blockers out in order can shatter a block into millions of pieces, only for later
+// blockers to cover them all. So this works as a SAT solver does: it first takes out every blocker
+// that leaves the block in one piece, and only then splits it, along the blocker that covers the
+// largest share of it.
 import ./block { Block, Point }
 import ./budget { Budget }
 import ./int_set { IntSet }
@@ -94,7 +94,7 @@ fn Part.trim(edit self, edit budget: Budget) -> NextStep {
   }
 
   var kept = List<read Block>(), has_shrunk = false
-  var best: (Size, Size)? = none, fewest_fields = Int.max_value()
+  var best: (Size, Size)? = none, best_share = -1.0
   for at, blocker in @blockers {
     invariant every point: Point {
       (@block.holds(point) and not is_blocked(kept, point))
@@ -109,8 +109,9 @@ fn Part.trim(edit self, edit budget: Budget) -> NextStep {
         @block.exclude(field, blocker.sides[field])
         has_shrunk = true
       }
-      :sticks_out(field, fields) => {
-        if fields < fewest_fields { (best, fewest_fields) = ((kept.size, field), fields) }
+      :sticks_out(field, _) => {
+        share = share_covered(@block, blocker)
+        if share > best_share { (best, best_share) = ((kept.size, field), share) }
         kept.push(blocker)
       }
     }
@@ -156,4 +157,15 @@ fn contact(block: Block, blocker: Block) -> Contact {
   }
 
   if fields == 0 { :covered } else { :sticks_out(first, fields) }
+}
+
+// Roughly what fraction of the block is in the blocker. This only steers the choice of a split.
+fn share_covered(block: Block, blocker: Block) -> F64 {
+  var share = 1.0
+  for field, side in block.sides {
+    if side.is_within(blocker.sides[field]) { continue }
+    share *= F64(side.intersection(blocker.sides[field]).count()) / F64(side.count())
+  }
+
+  share
 }

@@ -1,4 +1,5 @@
 // How the work grows. A budget counts steps, so these don't depend on the machine's speed.
+import random
 import rulediff { Rule, Schema, at_least, at_most, between, compare, integer_field }
 
 test "a small edit of a long list takes steps in proportion to its length" {
@@ -38,4 +39,29 @@ test "many regions add up to the count that arithmetic gives" {
   (schema, rules) = pair_rules(8)
   report = compare(schema, rules, rules + [Rule { outcome: 1 }])
   expect report is :complete(found) and "{found.count}" == "{3.pow(8)}"
+}
+
+test "cutting one rule into eight is seen to change nothing, without cutting up the others" {
+  schema = Schema.new(List.filled_by(12, at => integer_field("f{at}", 0, 99)))
+  var rng = random.new(1)
+  above = List.filled_by(100, n => {
+    when = List.filled_by(3, group => {
+      low = rng.below(60)
+      between("f{4 * group + rng.below(4)}", low, low + 10 + rng.below(30))
+    })
+
+    Rule { when, outcome: n }
+  })
+
+  whole = Rule { when: List.filled_by(3, group => between("f{4 * group}", 20, 59)), outcome: -1 }
+  eighths = List.filled_by(8, n => {
+    lows = List.filled_by(3, group => 20 + 20 * ((n >> group) & 1))
+    Rule {
+      when: List.filled_by(3, group => between("f{4 * group}", lows[group], lows[group] + 19)),
+      outcome: -1,
+    }
+  })
+
+  expect compare(schema, above + [whole], above + eighths, budget: 5_000_000) is :complete(found)
+    and found.changes.is_empty()
 }

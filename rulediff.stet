@@ -75,6 +75,7 @@ pub fn compare<Outcome: Owned + Copy + Equal>(
   new_rules: [Rule<Outcome>],
   budget: Size = default_budget,
 ) -> Report<Outcome> fails RuleError {
+  claim terminates
   claim succeeds == (are_understood(schema, old_rules) and are_understood(schema, new_rules))
   claim if succeeds { is_described(result.findings(), old_rules, new_rules) }
   claim if succeeds {
@@ -97,6 +98,7 @@ pub fn check_edit<Outcome: Owned + Copy + Equal>(
   intended: [List<Condition>],
   budget: Size = default_budget,
 ) -> Verdict<Outcome> fails RuleError {
+  claim terminates
   claim succeeds
     == (are_understood(schema, old_rules)
       and are_understood(schema, new_rules)

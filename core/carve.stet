@@ -45,6 +45,7 @@ pub fn carve(
 
   var pending: List<Part> = [Part { block, blockers }]
   while not pending.is_empty() {
+    decreases (budget.steps_left, pending.size)
     invariant every piece in pieces { not piece.is_empty() }
     invariant every point: Point {
       times_held(pieces, point) + pending.count(part => part.holds(point))
@@ -87,6 +88,7 @@ type NextStep = nothing_left | look_again | split(Size, IntSet)
 
 // Goes once through the blockers, and is rid of all those that don't call for a split.
 fn Part.trim(edit self, edit budget: Budget) -> NextStep {
+  claim if succeeds and not (old @blockers).is_empty() { budget.steps_left < old budget.steps_left }
   claim if succeeds {
     every point: Point {
       (old self).holds(point) == (result is not :nothing_left and @holds(point))
@@ -96,6 +98,7 @@ fn Part.trim(edit self, edit budget: Budget) -> NextStep {
   var kept = List<read Block>(), has_shrunk = false
   var best: (Size, Size)? = none, best_share = -1.0
   for at, blocker in @blockers {
+    invariant budget.steps_left <= old budget.steps_left - at
     invariant every point: Point {
       (@block.holds(point) and not is_blocked(kept, point))
         == ((old @block).holds(point) and not is_blocked(@blockers[..at], point))

@@ -17,3 +17,18 @@
 4. The counts are exact, however large they get.
 5. An edit is only passed as staying inside the intended region if nothing outside it changes.
 6. A report that was cut short by the budget is marked incomplete, and what it does list is true.
+
+## Other rules
+- A range in a condition may reach past its field's ends. Only the possible inputs count.
+- A rule that no input can match, as with an empty `one_of` or two conditions that exclude each
+  other, is allowed and never wins.
+- A schema is refused if two fields have the same name, or if a field has no values. A category
+  that's listed twice counts once. A schema with no fields has one input.
+- Names of fields and categories are compared exactly. Rules' names needn't be unique.
+- An outcome that isn't equal to itself, such as a NaN, always counts as changed.
+- Changes are in the order of their old rule and then their new rule, with "no match" last.
+- One pair of rules may have several regions, and not always the fewest possible.
+- An example has the lowest integer and the earliest category of its region in each field.
+- An empty list of intended regions allows no change. An intended region with no conditions allows all.
+- The budget counts steps and not time, so the same call always gives the same report. It covers the
+  search, and not reading the rules before it, or writing out the regions that it found.

@@ -85,6 +85,7 @@ fn refusal(before: [Rule<Int>], after: [Rule<Int>]) -> Text {
 test "a bad condition is refused with its place, even if no input reaches it" {
   typo = Rule { when: [one_of("day", ["monday"])], outcome: 1 }
   expect compare(tickets(), [typo], []) fails RuleError { place: :old_rule(0), .. }
+  expect refusal([typo], []) == "old rule at index 0: day has no category named monday"
   expect refusal([], [standard(), typo]) == "new rule at index 1: day has no category named monday"
 }
 
@@ -116,4 +117,9 @@ test "an edit isn't passed if the budget runs out, or if the intended region is 
     place: :intended(1),
     ..,
   }
+}
+
+test "outcomes are compared with ==, so one that isn't equal to itself always changes" {
+  rules = [Rule { when: [at_most("age", 0)], outcome: 0.0 / 0.0 }, Rule { outcome: 1.5 }]
+  expect compare(tickets(), rules, rules) is :complete(found) and "{found.count}" == "3"
 }

@@ -8,6 +8,9 @@ pub type Region { schema: Schema, block: Block }
     if @block.holds(point) { @schema.everything().holds(point) }
   }
 
+// Two regions are equal if they have the same inputs, and their schemas were declared alike.
+pub Region is Equal
+
 pub spec fn Region.holds(self, input: Input) -> Bool {
   every at, axis in @schema.axes.value {
     input.get(axis.field.name) is some(value)

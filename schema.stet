@@ -53,6 +53,8 @@ pub type Schema { axes: Frozen<List<Axis>> }
     every i in 0..j { @axes[i].field.name != @axes[j].field.name }
   }
 
+pub Schema is Equal
+
 // A field with no values is refused, since there would be no inputs, and every edit would look
 // safe.
 pub fn Schema.new(fields: [Field]) -> Schema fails SchemaError {
@@ -133,6 +135,8 @@ type Axis { field: Field, codes: IntSet, names: List<Text>, positions: Map<Text,
     :categories(names) => (every name: Text { @positions.has(name) == names.has(name) })
       and every code: Int { @codes.holds(code) == (0 <= code < @names.size) }
   }
+
+Axis is Equal
 
 fn Axis.new(field: Field) -> Axis {
   claim result.field == field

@@ -18,6 +18,8 @@ pub spec fn is_tidy(ranges: [Range]) -> Bool {
 pub type IntSet { pub readonly ranges: List<Range> }
   claim is_tidy(@ranges)
 
+pub IntSet is Equal
+
 pub spec fn IntSet.holds(self, value: Int) -> Bool { covered(@ranges, value) }
 
 // The union of ranges that may overlap, be empty or come in any order.

@@ -123,3 +123,9 @@ test "outcomes are compared with ==, so one that isn't equal to itself always ch
   rules = [Rule { when: [at_most("age", 0)], outcome: 0.0 / 0.0 }, Rule { outcome: 1.5 }]
   expect compare(tickets(), rules, rules) is :complete(found) and "{found.count}" == "3"
 }
+
+test "reports can be compared" {
+  expect complete([child()], [senior()]) == complete([child()], [senior()])
+  expect complete([child()], []).changes[0].region == complete([], [child()]).changes[0].region
+  expect complete([child()], []).changes[0].region != complete([senior()], []).changes[0].region
+}

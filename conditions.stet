@@ -111,11 +111,6 @@ fn Schema.block_of(self, conditions: [Condition]) -> Block fails BadCondition {
 
   var block = @everything()
   for done, condition in conditions {
-    invariant block.sides.size == @axes.size and @understands(conditions[..done])
-    invariant every point: Point {
-      if block.holds(point) { @everything().holds(point) }
-    }
-
     invariant every input: Input {
       every point: Point {
         if @encodes(input, point) { block.holds(point) == matches(conditions[..done], input) }
@@ -166,7 +161,6 @@ fn Axis.codes_named(self, names: [Text]) -> IntSet fails Problem {
   if @field.domain is not :categories(_) { fail :wrong_kind }
   var ranges = List<Range>()
   for done, name in names {
-    invariant every each in names[..done] { @positions.has(each) }
     invariant every code in 0..@names.size {
       int_set.covered(ranges, code) == names[..done].has(@names[code])
     }

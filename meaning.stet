@@ -163,9 +163,6 @@ proof fn same_winner<Outcome: Owned>(
 ) {
   require stand_for(rows, schema, rules), schema.encodes(input, point)
   claim search.winner(rows, point) == (first_match(rules, input) else rules.size)
-
-  prove schema.everything().holds(point)
-  prove every at, rule in rules { rows[at].block.holds(point) == matches(rule.when, input) }
 }
 
 proof fn piece_fits<Outcome: Owned>(

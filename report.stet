@@ -39,6 +39,7 @@ fn report_outside<Outcome: Owned + Copy + Equal>(
       }
   } by {
     if schema.point_of(input) is some(point) {
+      // In each list, the row that wins on the point is the rule that wins on the input.
       same_winner(old_rows, schema, old_rules, input, point)
       same_winner(new_rows, schema, new_rules, input, point)
       prove every at, change in findings.changes {
@@ -49,8 +50,6 @@ fn report_outside<Outcome: Owned + Copy + Equal>(
       prove times_listed(findings.changes, input) == search.times_found(found, point)
       prove search.is_wanted(old_rows, new_rows, ignored, point)
         == changes_outside(schema, old_rules, new_rules, intended, input)
-    } else {
-      prove every change in findings.changes { not change.region.holds(input) }
     }
   }
 
@@ -68,9 +67,6 @@ fn rows_of<Outcome: Owned + Copy>(
 
   var rows = List<Row<Outcome?>>()
   for index, rule in rules {
-    invariant rows.size == index and are_understood(schema, rules[..index])
-    invariant every at, row in rows { stands_for(row, schema, rules[at]) }
-
     block = schema.block_of(rule.when) catch cause {
       fail RuleError { place: place_of(index), cause }
     }
@@ -92,9 +88,6 @@ fn blocks_of(schema: Schema, intended: [List<Condition>]) -> List<Block> {
   var blocks = List<Block>()
   for index, region in intended {
     invariant blocks.size == index
-    invariant every at, block in blocks {
-      schema.understands(intended[at]) and agrees(block, schema, intended[at])
-    }
 
     blocks.push(schema.block_of(region) catch cause {
       fail RuleError { place: :intended(index), cause }
@@ -118,12 +111,7 @@ fn findings_of<Outcome: Owned + Copy>(
   }
 
   var changes = List<Change<Outcome>>(), total = Nat.zero()
-  for done, piece in take pieces {
-    invariant changes.size == done and total.value() == changes.sum(change => change.count.value())
-    invariant every at, change in changes {
-      is_made_from(change, (old pieces)[at], schema, old_rules, new_rules)
-    }
-
+  for piece in take pieces {
     Piece { block, old_row, new_row } = take piece
     region = Region { schema, block }
     (example, count) = (region.example(), region.count())

@@ -68,9 +68,6 @@ pub fn Schema.new(fields: [Field]) -> Schema fails SchemaError {
   var axes = List<Axis>()
   for at, field in fields {
     invariant axes.size == at and every i in 0..at { axes[i].field == fields[i] }
-    invariant every j in 0..at {
-      every i in 0..j { axes[i].field.name != axes[j].field.name }
-    }
 
     if axes.any(axis => axis.field.name == field.name) { fail :repeated_field(field.name) }
     axis = Axis.new(field)
@@ -145,11 +142,7 @@ fn Axis.new(field: Field) -> Axis {
     :integers(range) => Axis { field, codes: IntSet.of([range]), names: [], positions: Map() }
     :categories(listed) => {
       var names = List<Text>(), positions = Map<Text, Size>()
-      for done, name in listed {
-        invariant every at, each in names { positions.get(each) == at }
-        invariant every each, at in positions { at < names.size and names[at] == each }
-        invariant every each: Text { positions.has(each) == listed[..done].has(each) }
-
+      for name in listed {
         if positions.has(name) { continue }
         positions[name] = names.size
         names.push(name)

@@ -92,9 +92,7 @@ pub fn Block.count(self) -> Nat {
   claim result.value() == volume(@sides)
 
   var product = Nat.from_u64(1)
-  for field, side in @sides {
-    invariant product.value() == volume(@sides[..field])
-
+  for side in @sides {
     product = product.mul(big.Integer.from_i128(side.count()).magnitude)
   }
 

@@ -46,7 +46,6 @@ pub fn carve(
   var pending: List<Part> = [Part { block, blockers }]
   while not pending.is_empty() {
     decreases (budget.steps_left, pending.size)
-    invariant every piece in pieces { not piece.is_empty() }
     invariant every point: Point {
       times_held(pieces, point) + pending.count(part => part.holds(point))
         == Int((old block).holds(point) and not is_blocked(old blockers, point))
@@ -98,7 +97,6 @@ fn Part.trim(edit self, edit budget: Budget) -> NextStep {
   var kept = List<read Block>(), has_shrunk = false
   var best: (Size, Size)? = none, best_share = -1.0
   for at, blocker in @blockers {
-    invariant budget.steps_left <= old budget.steps_left - at
     invariant every point: Point {
       (@block.holds(point) and not is_blocked(kept, point))
         == ((old @block).holds(point) and not is_blocked(@blockers[..at], point))

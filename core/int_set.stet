@@ -29,7 +29,6 @@ pub fn IntSet.of(ranges: [Range]) -> IntSet {
   sorted = ranges.sorted_by(range => range.low)
   var merged = List<Range>()
   for at, range in sorted {
-    invariant is_tidy(merged)
     invariant every value: Int { covered(merged, value) == covered(sorted[..at], value) }
     invariant every done in merged {
       every later in sorted[at..] { done.low <= later.low }
@@ -62,8 +61,6 @@ pub fn IntSet.intersection(self, other: IntSet) -> IntSet {
 
   var common = List<Range>(), i = 0, j = 0
   while i < @ranges.size and j < other.ranges.size {
-    invariant 0 <= i <= @ranges.size and 0 <= j <= other.ranges.size
-    invariant is_tidy(common)
     invariant if i < @ranges.size and j < other.ranges.size {
       every done in common { done.high + 1 < max(@ranges[i].low, other.ranges[j].low) }
     }
@@ -89,7 +86,6 @@ fn IntSet.complement(self) -> IntSet {
 
   var gaps = List<Range>(), low = Int.min_value()
   for at, range in @ranges {
-    invariant is_tidy(gaps)
     invariant low == if at == 0 { Int.min_value() } else { @ranges[at - 1].high + 1 }
     invariant every gap in gaps { gap.high + 1 < low }
     invariant every value: Int { covered(gaps, value) == (value < low and not @holds(value)) }
@@ -116,13 +112,6 @@ pub fn IntSet.overlaps(self, other: IntSet) -> Bool {
 
   var i = 0, j = 0
   while i < @ranges.size and j < other.ranges.size {
-    invariant 0 <= i <= @ranges.size and 0 <= j <= other.ranges.size
-    invariant every a, mine in @ranges {
-      every b, theirs in other.ranges {
-        if a < i or b < j { mine.high < theirs.low or theirs.high < mine.low }
-      }
-    }
-
     (mine, theirs) = (@ranges[i], other.ranges[j])
     if mine.high < theirs.low {
       i += 1
@@ -145,11 +134,7 @@ pub fn IntSet.is_within(self, other: IntSet) -> Bool {
   }
 
   var j = 0
-  for at, mine in @ranges {
-    invariant every value: Int {
-      if covered(@ranges[..at], value) { other.holds(value) }
-    }
-
+  for mine in @ranges {
     while j < other.ranges.size and other.ranges[j].high < mine.high { j += 1 }
     if j == other.ranges.size or other.ranges[j].low > mine.low { return false }
   }

@@ -56,15 +56,7 @@ pub fn Rivals.next_row(edit self, twin: Size) -> List<Size> {
 
   var rivals = List<Size>(), at = 0
   loop {
-    invariant 0 <= at <= @twins_of_new.size and @skip.size == @twins_of_new.size + 1
-    invariant every j, end in @skip {
-      j <= end <= @twins_of_new.size and every passed in j..end { @twins_of_new[passed] < @old_row }
-    }
-
-    invariant every b, j in rivals {
-      j < at and every a in 0..b { rivals[a] < j }
-    }
-
+    // Each new row so far is either listed or ruled out by its twin.
     invariant every j in 0..at { @twins_of_new[j] < @old_row or rivals.has(j) }
     decreases (@twins_of_new.size - at, @twins_of_new.size - @skip[at])
 

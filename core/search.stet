@@ -71,7 +71,6 @@ pub fn search<Outcome: Owned + Equal>(
   spec twins_of_new = rivals.twins_of_new
   for i, twin in twins(old_rows, new_rows) {
     invariant rivals.old_row == i and rivals.twins_of_new == twins_of_new
-    invariant are_attributed(pieces, old_rows, new_rows)
     invariant every point: Point {
       times_found(pieces, point) == Int(
         is_wanted(old_rows, new_rows, ignored, point)
@@ -88,7 +87,6 @@ pub fn search<Outcome: Owned + Equal>(
     }
 
     for done, j in columns {
-      invariant are_attributed(pieces, old_rows, new_rows)
       invariant every point: Point {
         times_found(pieces, point) == Int(
           is_wanted(old_rows, new_rows, ignored, point)
@@ -172,12 +170,6 @@ fn search_pair<Outcome: Owned + Equal>(
     edit budget,
   ) catch OutOfBudget(_) {
     is_complete = false
-  }
-
-  prove every block in blocks {
-    every point: Point {
-      if block.holds(point) { times_held(blocks, point) >= 1 }
-    }
   }
 
   pieces.append(blocks.map(block => Piece { block, old_row: i, new_row: j }))

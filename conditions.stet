@@ -21,23 +21,80 @@ fn range_text(range: Range) -> Text {
 
 // The field is from low to high, including both.
 pub fn between(field: Str, low: Int, high: Int) -> Condition {
+  claim result.field == field
+  claim every value: Value {
+    result.test.passes(value) == (value is :integer(number) and low <= number <= high)
+  }
+
+  claim every each: Field {
+    each.understands(result.test) == (each.domain is :integers(_) and low <= high)
+  }
+
   in_ranges(field, [Range { low, high }])
 }
 
-pub fn at_least(field: Str, low: Int) -> Condition { between(field, low, Int.max_value()) }
+pub fn at_least(field: Str, low: Int) -> Condition {
+  claim result.field == field
+  claim every value: Value {
+    result.test.passes(value) == (value is :integer(number) and number >= low)
+  }
 
-pub fn at_most(field: Str, high: Int) -> Condition { between(field, Int.min_value(), high) }
+  claim every each: Field {
+    each.understands(result.test) == (each.domain is :integers(_))
+  }
+
+  between(field, low, Int.max_value())
+}
+
+pub fn at_most(field: Str, high: Int) -> Condition {
+  claim result.field == field
+  claim every value: Value {
+    result.test.passes(value) == (value is :integer(number) and number <= high)
+  }
+
+  claim every each: Field {
+    each.understands(result.test) == (each.domain is :integers(_))
+  }
+
+  between(field, Int.min_value(), high)
+}
 
 // The field is in any of the ranges, which may overlap.
 pub fn in_ranges(field: Str, take ranges: List<Range>) -> Condition {
+  claim result.field == field
+  claim every value: Value {
+    result.test.passes(value)
+      == (value is :integer(number)
+        and any range in old ranges { range.low <= number <= range.high })
+  }
+
+  claim every each: Field {
+    each.understands(result.test)
+      == (each.domain is :integers(_) and every range in old ranges { range.low <= range.high })
+  }
+
   Condition { field, test: :in_ranges(ranges) }
 }
 
 pub fn one_of(field: Str, take categories: List<Text>) -> Condition {
+  claim result.field == field
+  claim every value: Value {
+    result.test.passes(value) == (value is :category(name) and (old categories).has(name))
+  }
+
+  claim every each: Field { each.understands(result.test) == each.knows(old categories) }
+
   Condition { field, test: :one_of(categories) }
 }
 
 pub fn none_of(field: Str, take categories: List<Text>) -> Condition {
+  claim result.field == field
+  claim every value: Value {
+    result.test.passes(value) == (value is :category(name) and not (old categories).has(name))
+  }
+
+  claim every each: Field { each.understands(result.test) == each.knows(old categories) }
+
   Condition { field, test: :none_of(categories) }
 }
 
@@ -79,9 +136,13 @@ pub spec fn Field.understands(self, test: Test) -> Bool {
   match test {
     :in_ranges(ranges) => @domain is :integers(_)
       and every range in ranges { range.low <= range.high }
-    :one_of(names) | :none_of(names) => @domain is :categories(known)
-      and every name in names { known.has(name) }
+    :one_of(names) | :none_of(names) => @knows(names)
   }
+}
+
+// Whether this is a field of categories that has all the names.
+pub spec fn Field.knows(self, names: [Text]) -> Bool {
+  @domain is :categories(known) and every name in names { known.has(name) }
 }
 
 pub spec fn Schema.understands(self, conditions: [Condition]) -> Bool {
@@ -152,8 +213,7 @@ fn Axis.codes_passing(self, test: Test) -> IntSet fails Problem {
 }
 
 fn Axis.codes_named(self, names: [Text]) -> IntSet fails Problem {
-  claim succeeds
-    == (@field.domain is :categories(known) and every name in names { known.has(name) })
+  claim succeeds == @field.knows(names)
   claim if succeeds {
     every code in 0..@names.size { result.holds(code) == names.has(@names[code]) }
   }

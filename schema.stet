@@ -7,11 +7,21 @@ pub type Domain = integers(Range) | categories(List<Text>)
 
 // A field that holds an integer from low to high, including both.
 pub fn integer_field(name: Str, low: Int, high: Int) -> Field {
+  claim result.name == name and result.domain is :integers(_)
+  claim every value: Value {
+    result.allows(value) == (value is :integer(number) and low <= number <= high)
+  }
+
   Field { name, domain: :integers(Range { low, high }) }
 }
 
 // A field that holds one of these names. A name that's listed twice counts once.
 pub fn category_field(name: Str, take categories: List<Text>) -> Field {
+  claim result.name == name and result.domain is :categories(_)
+  claim every value: Value {
+    result.allows(value) == (value is :category(category) and (old categories).has(category))
+  }
+
   Field { name, domain: :categories(categories) }
 }
 
@@ -33,6 +43,13 @@ pub spec fn Field.allows(self, value: Value) -> Bool {
   match value {
     :integer(number) => @domain is :integers(range) and range.low <= number <= range.high
     :category(name) => @domain is :categories(names) and names.has(name)
+  }
+}
+
+pub spec fn Field.has_values(self) -> Bool {
+  match @domain {
+    :integers(range) => range.low <= range.high
+    :categories(names) => not names.is_empty()
   }
 }
 
@@ -58,6 +75,21 @@ pub Schema is Equal
 // A field with no values is refused, since there would be no inputs, and every edit would look
 // safe.
 pub fn Schema.new(fields: [Field]) -> Schema fails SchemaError {
+  claim succeeds
+    == (fields.all_distinct(field => field.name) and every field in fields { field.has_values() })
+  claim if fails :repeated_field(name) { fields.count(field => field.name == name) >= 2 }
+  claim if fails :field_has_no_values(name) {
+    any field in fields { field.name == name and not field.has_values() }
+  }
+
+  claim if succeeds {
+    every condition: Condition {
+      result.understands([condition]) == any field in fields {
+        field.name == condition.field and field.understands(condition.test)
+      }
+    }
+  }
+
   claim if succeeds {
     every input: Input {
       result.allows(input)
@@ -137,6 +169,7 @@ Axis is Equal
 
 fn Axis.new(field: Field) -> Axis {
   claim result.field == field
+  claim result.codes.is_empty() != field.has_values()
 
   match field.domain {
     :integers(range) => Axis { field, codes: IntSet.of([range]), names: [], positions: Map() }

@@ -25,6 +25,7 @@ pub spec fn IntSet.holds(self, value: Int) -> Bool { covered(@ranges, value) }
 // The union of ranges that may overlap, be empty or come in any order.
 pub fn IntSet.of(ranges: [Range]) -> IntSet {
   claim every value: Int { result.holds(value) == covered(ranges, value) }
+  claim result.is_empty() == every range in ranges { range.low > range.high }
 
   sorted = ranges.sorted_by(range => range.low)
   var merged = List<Range>()
@@ -42,6 +43,7 @@ pub fn IntSet.of(ranges: [Range]) -> IntSet {
     }
   }
 
+  prove every range in ranges { range.low > range.high or covered(merged, range.low) }
   IntSet { ranges: merged }
 }
 

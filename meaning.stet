@@ -32,15 +32,17 @@ pub spec fn times_listed<Outcome: Owned>(changes: [Change<Outcome>], input: Inpu
   changes.count(change => change.region.holds(input))
 }
 
-// Whether each change has the right winners, example and count, and the total is their sum.
+// Whether each change has the right schema, winners, example and count, and the total is their sum.
 pub spec fn is_described<Outcome: Owned>(
   found: Findings<Outcome>,
+  schema: Schema,
   old_rules: [Rule<Outcome>],
   new_rules: [Rule<Outcome>],
 ) -> Bool {
   found.count.value() == found.changes.sum(change => change.count.value())
     and every change in found.changes {
-      change.region.holds(change.example)
+      change.region.is_of(schema)
+        and change.region.holds(change.example)
         and change.count.value() == block.volume(change.region.block.sides)
         and every input: Input {
           if change.region.holds(input) {
@@ -72,7 +74,7 @@ pub spec fn is_true_report<Outcome: Owned + Equal>(
   new_rules: [Rule<Outcome>],
   intended: [List<Condition>],
 ) -> Bool {
-  is_described(report.findings(), old_rules, new_rules) and every input: Input {
+  is_described(report.findings(), schema, old_rules, new_rules) and every input: Input {
     is_changed = changes_outside(schema, old_rules, new_rules, intended, input)
     times = times_listed(report.findings().changes, input)
     if report is :complete(_) { times == Int(is_changed) } else { times <= Int(is_changed) }
@@ -138,7 +140,7 @@ spec fn is_made_from<Outcome: Owned>(
   old_rules: [Rule<Outcome>],
   new_rules: [Rule<Outcome>],
 ) -> Bool {
-  identical(change.region.schema, schema)
+  change.region.is_of(schema)
     and change.region.block == piece.block
     and change.region.holds(change.example)
     and change.count.value() == block.volume(piece.block.sides)

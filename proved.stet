@@ -1,6 +1,25 @@
-// A generic function is proved for the types that it's called with, so this file calls the two
-// comparisons with a few. The package's users can't import it.
-import ./rulediff { Condition, Report, Rule, Schema, Verdict, check_edit, compare }
+// Claims about several calls together. The package's users can't import this file.
+import ./rulediff { Condition, Report, Rule, Schema, Verdict, are_understood, check_edit, compare }
+
+// Checks an edit against the regions of its own report. Returns none if that report is incomplete.
+pub fn check_against_report(
+  schema: Schema,
+  before: [Rule<Int>],
+  after: [Rule<Int>],
+  budget: Size,
+) -> Verdict<Int>? {
+  // The regions' conditions are never refused, and they leave out no change.
+  claim succeeds == (are_understood(schema, before) and are_understood(schema, after))
+  claim if succeeds { result is not some(:escapes(_)) }
+
+  :complete(found) = compare(schema, before, after, budget) else return none
+  var intended = List<List<Condition>>()
+  for change in found.changes { intended.push(change.region.conditions()) }
+  check_edit(schema, before, after, intended, budget)
+}
+
+// A generic function is proved for the types that it's called with, so the rest of this file calls
+// the two comparisons with a few.
 
 pub type Route = forward(Text, Int) | drop
 

@@ -11,6 +11,9 @@ pub type Region { schema: Schema, block: Block }
 // Two regions are equal if they have the same inputs, and their schemas were declared alike.
 pub Region is Equal
 
+// Whether the region is a set of this schema's inputs.
+pub spec fn Region.is_of(self, schema: Schema) -> Bool { identical(@schema, schema) }
+
 pub spec fn Region.holds(self, input: Input) -> Bool {
   every at, axis in @schema.axes.value {
     input.get(axis.field.name) is some(value)
@@ -43,6 +46,7 @@ pub fn Region.count(self) -> Nat {
 // Describes the region, with a condition for each field that it narrows. They can be used as a
 // rule's conditions, or as an intended region.
 pub fn Region.conditions(self) -> List<Condition> {
+  claim @schema.understands(result)
   claim every input: Input {
     if @schema.allows(input) { matches(result, input) == @holds(input) }
   }
@@ -68,6 +72,7 @@ pub fn Region.conditions(self) -> List<Condition> {
 }
 
 fn Axis.test_for(self, codes: IntSet) -> Test {
+  claim @field.understands(result)
   claim every code: Int {
     if @codes.holds(code) { result.passes(@value_of(code)) == codes.holds(code) }
   }

@@ -77,7 +77,10 @@ pub fn compare<Outcome: Owned + Copy + Equal>(
 ) -> Report<Outcome> fails RuleError {
   claim terminates
   claim succeeds == (are_understood(schema, old_rules) and are_understood(schema, new_rules))
-  claim if succeeds { is_described(result.findings(), old_rules, new_rules) }
+  claim if succeeds {
+    is_described(result.findings(), schema, old_rules, new_rules)
+  }
+
   claim if succeeds {
     every input: Input {
       is_changed = schema.allows(input) and outcome_differs(old_rules, new_rules, input)

@@ -11,6 +11,11 @@
 
 pub module
 
+// An importer's release proves the guards of generic code again for its own outcomes, and can't use
+// the long claims to do so. test/importer.sh checks that it doesn't need them.
+must not panic
+must terminate
+
 part schema, conditions, region, report, meaning
 
 import big { Nat }

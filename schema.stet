@@ -135,8 +135,8 @@ fn Schema.point_of(self, input: Input) -> Point? {
 }
 
 fn Schema.input_at(self, point: [Int]) -> Input {
-  require point.size == @axes.size
-  claim if @everything().holds(point) { @allows(result) and @encodes(result, point) }
+  proved require @everything().holds(point)
+  claim @allows(result) and @encodes(result, point)
 
   var input = Input()
   for at, axis in @axes.value {
@@ -202,5 +202,7 @@ fn Axis.code_of(self, value: Value) -> Int? {
 }
 
 fn Axis.value_of(self, code: Int) -> Value {
+  proved require @codes.holds(code)
+
   if @field.domain is :integers(_) { :integer(code) } else { :category(@names[code]) }
 }

@@ -30,10 +30,12 @@ pub fn Block.is_empty(self) -> Bool {
   @sides.any(side => side.is_empty())
 }
 
+// Blocks with different numbers of fields have no point in common.
 pub fn Block.overlaps(self, other: Block) -> Bool {
-  require @sides.size == other.sides.size
   claim result or every point: Point { not (@holds(point) and other.holds(point)) }
+  claim if result { @sides.size == other.sides.size }
 
+  if @sides.size != other.sides.size { return false }
   for field, side in @sides {
     if not side.overlaps(other.sides[field]) { return false }
   }
@@ -76,7 +78,7 @@ pub fn Block.exclude(edit self, field: Size, values: IntSet) {
 
 // The point with the lowest value in every field.
 pub fn Block.corner(self) -> Point {
-  require not @is_empty()
+  proved require not @is_empty()
   claim @holds(result)
 
   @sides.map(side => side.ranges[0].low)
@@ -101,4 +103,9 @@ pub fn Block.count(self) -> Nat {
 
 // The number of ranges that describe the block. Its memory, and the time of each operation on it,
 // are in proportion to this.
-pub fn Block.weight(self) -> Size { @sides.sum(side => side.ranges.size) }
+pub fn Block.weight(self) -> i128 {
+  // There are at most 2^56 sides, of at most 2^56 ranges each.
+  claim 0 <= result <= 1 << 112
+
+  @sides.sum(side => i128(side.ranges.size))
+}

@@ -15,3 +15,9 @@ test "a count can pass 2^128" {
   side = IntSet.of([Range { low: Int.min_value(), high: Int.max_value() }])
   expect Block { sides: [side, side, side] }.count() == Nat.from_u64(2).pow(192)
 }
+
+test "blocks with different numbers of fields don't overlap" (shape: Shape) {
+  block = block_of(shape)
+  narrower = Block { sides: copy block.sides[..2] }
+  expect not block.overlaps(narrower) and not narrower.overlaps(block)
+}

@@ -2,14 +2,17 @@
 
 pub type Budget { pub readonly steps_left: Size }
 
+// What some work costs. It's wider than a budget, so that working it out can't overflow.
+pub type Steps = i128 where it >= 0
+
 pub data OutOfBudget {}
 
 pub fn Budget.new(steps: Size) -> Budget { Budget { steps_left: steps } }
 
-pub fn Budget.spend(edit self, steps: Size) {
+pub fn Budget.spend(edit self, steps: Steps) {
   claim fails == (steps > old @steps_left)
   claim @steps_left == old @steps_left - if succeeds { steps } else { 0 }
 
   if steps > @steps_left { fail OutOfBudget {} }
-  @steps_left -= steps
+  @steps_left -= Int(steps)
 }

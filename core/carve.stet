@@ -87,6 +87,7 @@ type NextStep = nothing_left | look_again | split(Size, IntSet)
 
 // Goes once through the blockers, and is rid of all those that don't call for a split.
 fn Part.trim(edit self, edit budget: Budget) -> NextStep {
+  claim if succeeds and result is :split(field, _) { field < @block.sides.size }
   claim if succeeds and not (old @blockers).is_empty() { budget.steps_left < old budget.steps_left }
   claim if succeeds {
     every point: Point {
@@ -95,8 +96,9 @@ fn Part.trim(edit self, edit budget: Budget) -> NextStep {
   }
 
   var kept = List<read Block>(), has_shrunk = false
-  var best: (Size, Size)? = none, best_share = -1.0
+  var best: (Size, read IntSet)? = none, best_share = -1.0
   for at, blocker in @blockers {
+    invariant if best is some((field, _)) { field < @block.sides.size }
     invariant every point: Point {
       (@block.holds(point) and not is_blocked(kept, point))
         == ((old @block).holds(point) and not is_blocked(@blockers[..at], point))
@@ -112,7 +114,7 @@ fn Part.trim(edit self, edit budget: Budget) -> NextStep {
       }
       :sticks_out(field, _) => {
         share = share_covered(@block, blocker)
-        if share > best_share { (best, best_share) = ((kept.size, field), share) }
+        if share > best_share { (best, best_share) = ((field, blocker.sides[field]), share) }
         kept.push(blocker)
       }
     }
@@ -122,8 +124,8 @@ fn Part.trim(edit self, edit budget: Budget) -> NextStep {
 
   // A blocker that was kept may not touch the smaller block, and a split along it would be wasted.
   if has_shrunk { return :look_again }
-  (at, field) = best else return :look_again
-  :split(field, @blockers[at].sides[field])
+  (field, values) = best else return :look_again
+  :split(field, values)
 }
 
 // `sticks_out` has the first field in which the block goes beyond the blocker, and the number of
@@ -131,6 +133,7 @@ fn Part.trim(edit self, edit budget: Budget) -> NextStep {
 type Contact = apart | covered | sticks_out(Size, Size)
 
 fn contact(block: Block, blocker: Block) -> Contact {
+  claim if result is :sticks_out(field, _) { field < block.sides.size == blocker.sides.size }
   claim every point: Point {
     if block.holds(point) {
       match result {
@@ -162,6 +165,8 @@ fn contact(block: Block, blocker: Block) -> Contact {
 
 // Roughly what fraction of the block is in the blocker. This only steers the choice of a split.
 fn share_covered(block: Block, blocker: Block) -> F64 {
+  require block.sides.size == blocker.sides.size
+
   var share = 1.0
   for field, side in block.sides {
     if side.is_within(blocker.sides[field]) { continue }

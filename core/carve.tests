@@ -34,3 +34,9 @@ test "a block isn't split if later blockers cover it" {
   corners: List<Shape> = [(1, 1, 1), (2, 2, 2), (4, 4, 4), (8, 8, 8)]
   expect carved((15, 15, 15), corners + [(3, 15, 15), (12, 15, 15)], 100) == ([], true)
 }
+
+test "a cost too large for an Int is refused like any other" {
+  var budget = Budget.new(1_000)
+  expect budget.spend(i128(1) << 100) fails OutOfBudget {}
+  expect budget.steps_left == 1_000
+}

@@ -23,31 +23,33 @@ pub fn twins<Outcome: Owned>(rows: [Row<Outcome>], others: [Row<Outcome>]) -> Li
   rows.map(row => positions.get(row.block) else others.size)
 }
 
-// Goes down the old rows, and keeps track of the new rows whose twins it hasn't yet passed. The new
-// rows from j up to `skip[j]` are known to be passed, so they aren't looked at again.
+// Goes down the old rows, and keeps track of the new rows whose twins it hasn't yet passed. From
+// new row j on, `skip[j]` rows are known to be passed, so they aren't looked at again.
 pub type Rivals {
   pub readonly old_row: Size,
   pub readonly twins_of_new: List<Size>,
   skip: List<Size>,
-}
-  claim @skip.size == @twins_of_new.size + 1
-  claim every j, end in @skip {
-    j <= end <= @twins_of_new.size and every passed in j..end { @twins_of_new[passed] < @old_row }
+} where skip.size == twins_of_new.size + 1
+  claim every j, count in @skip {
+    j + count <= @twins_of_new.size
+      and every passed in j..j + count { @twins_of_new[passed] < @old_row }
   }
 
 pub fn Rivals.new(take twins_of_new: List<Size>) -> Rivals {
   claim result.old_row == 0 and result.twins_of_new == old twins_of_new
 
-  skip: List<Size> = List.filled_by(twins_of_new.size + 1, j => j)
+  skip: List<Size> = List.filled(twins_of_new.size + 1, 0)
   Rivals { old_row: 0, twins_of_new, skip }
 }
 
 // Lists the new rows that can win along with the current old row, whose twin is given, and moves on
 // to the next old row.
 pub fn Rivals.next_row(edit self, twin: Size) -> List<Size> {
+  require @old_row < Size.max_items()
   claim @old_row == old @old_row + 1 and @twins_of_new == old @twins_of_new
+  claim result.all(j => j < @twins_of_new.size)
   claim every b, j in result {
-    j < @twins_of_new.size and every a in 0..b { result[a] < j }
+    every a in 0..b { result[a] < j }
   }
 
   claim every j, its_twin in @twins_of_new {
@@ -55,19 +57,21 @@ pub fn Rivals.next_row(edit self, twin: Size) -> List<Size> {
   }
 
   var rivals = List<Size>(), at = 0
-  loop {
+  while at < @twins_of_new.size {
     // Each new row so far is either listed or ruled out by its twin.
     invariant every j in 0..at { @twins_of_new[j] < @old_row or rivals.has(j) }
-    decreases (@twins_of_new.size - at, @twins_of_new.size - @skip[at])
 
-    candidate = @skip[at]
-    if candidate == @twins_of_new.size or candidate > twin { break }
-    if @twins_of_new[candidate] < @old_row {
-      @skip[at] = @skip[candidate + 1]
-    } else {
-      rivals.push(candidate)
-      at = candidate + 1
+    var candidate = at + @skip[at]
+    while candidate < @twins_of_new.size and @twins_of_new[candidate] < @old_row {
+      invariant every passed in at..candidate { @twins_of_new[passed] < @old_row }
+
+      candidate += 1 + @skip[candidate + 1]
     }
+
+    @skip[at] = candidate - at
+    if candidate >= @twins_of_new.size or candidate > twin { break }
+    rivals.push(candidate)
+    at = candidate + 1
   }
 
   @old_row += 1

@@ -13,6 +13,7 @@ fn report_outside<Outcome: Owned + Copy + Equal>(
     == (are_understood(schema, old_rules)
       and are_understood(schema, new_rules)
       and every region in intended { schema.understands(region) })
+  claim if succeeds { (result is :incomplete(_)) == has_run_out() }
   claim if succeeds {
     is_true_report(result, schema, old_rules, new_rules, intended)
   }

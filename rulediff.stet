@@ -20,6 +20,7 @@ part schema, conditions, region, report, meaning
 
 import big { Nat }
 import ./core/block { Block, Point }
+import ./core/budget { Budget, has_run_out }
 import ./core/int_set { IntSet }
 import ./core/search { Found, Piece, Row }
 
@@ -94,6 +95,11 @@ pub fn compare<Outcome: Owned + Copy + Equal>(
     }
   }
 
+  // The search has just the caller's budget, and is cut short exactly when that runs out.
+  claim if succeeds { (result is :incomplete(_)) == has_run_out() }
+  claim before Budget.new(steps) { steps == budget and Budget.new never called }
+  claim before Budget.spend(_, _) { not has_run_out() }
+
   report_outside(schema, old_rules, new_rules, [], budget)
 }
 
@@ -122,6 +128,14 @@ pub fn check_edit<Outcome: Owned + Copy + Equal>(
       and report.findings().changes.first() is some(change)
       and changes_outside(schema, old_rules, new_rules, intended, change.example)
   }
+
+  // The search has just the caller's budget, and is cut short exactly when that runs out.
+  claim if succeeds {
+    (result is :undecided | :escapes(:incomplete(_))) == has_run_out()
+  }
+
+  claim before Budget.new(steps) { steps == budget and Budget.new never called }
+  claim before Budget.spend(_, _) { not has_run_out() }
 
   report = report_outside(schema, old_rules, new_rules, intended, budget)
   match report {

@@ -6,7 +6,7 @@
 // that leaves the block in one piece, and only then splits it, along the blocker that covers the
 // largest share of it.
 import ./block { Block, Point }
-import ./budget { Budget }
+import ./budget { Budget, has_run_out }
 import ./int_set { IntSet }
 
 // What it costs to make a new block, for each of its ranges. This is well above the time that it
@@ -30,6 +30,7 @@ pub fn carve(
   edit budget: Budget,
 ) {
   require pieces.is_empty()
+  claim fails == has_run_out()
   claim every piece in pieces { not piece.is_empty() }
   claim every point: Point {
     times_held(pieces, point)
@@ -87,6 +88,7 @@ type NextStep = nothing_left | look_again | split(Size, IntSet)
 
 // Goes once through the blockers, and is rid of all those that don't call for a split.
 fn Part.trim(edit self, edit budget: Budget) -> NextStep {
+  claim fails == has_run_out()
   claim if succeeds and result is :split(field, _) { field < @block.sides.size }
   claim if succeeds and not (old @blockers).is_empty() { budget.steps_left < old budget.steps_left }
   claim if succeeds {

@@ -3,7 +3,7 @@
 // Each point has one winning row in each list. So for each pair of rows whose outcomes differ, the
 // search takes the block that both match, and carves out the rows above either of them.
 import ./block { Block, Point }
-import ./budget { Budget, OutOfBudget }
+import ./budget { Budget, OutOfBudget, has_run_out }
 import ./carve { carve, is_blocked, times_held }
 import ./rivals { Rivals, twins }
 
@@ -55,6 +55,7 @@ pub fn search<Outcome: Owned + Equal>(
   ignored: [Block],
   steps: Size,
 ) -> Found {
+  claim result.is_complete != has_run_out()
   claim are_attributed(result.pieces, old_rows, new_rows)
   claim every point: Point {
     times_found(result.pieces, point) <= Int(is_wanted(old_rows, new_rows, ignored, point))
@@ -135,6 +136,7 @@ fn search_pair<Outcome: Owned + Equal>(
   edit budget: Budget,
 ) {
   require i < old_rows.size, j < new_rows.size
+  claim fails == has_run_out()
   claim if are_attributed(old pieces, old_rows, new_rows) {
     are_attributed(pieces, old_rows, new_rows)
   }

@@ -166,3 +166,58 @@ test "a larger budget only adds to a report, until it's complete" (before: Lines
     (budget, listed_so_far) = (budget * 3, listed)
   }
 }
+
+// The smallest budget for which the report is complete, found by halving.
+fn steps_needed(before: [Line], after: [Line]) -> Size {
+  (old_rules, new_rules) = (rules_of(before), rules_of(after))
+  var too_few = -1, enough = 1_000_000
+  while enough - too_few > 1 {
+    budget = (too_few + enough) / 2
+    is_complete = compare(schema(), old_rules, new_rules, budget) is :complete(_)
+    if is_complete { enough = budget } else { too_few = budget }
+  }
+
+  enough
+}
+
+test "once a budget is enough, its size makes no difference" (
+  before: Lines,
+  after: Lines,
+  spare: u32,
+) {
+  (old_rules, new_rules) = (rules_of(before), rules_of(after))
+  needed = steps_needed(before, after)
+  whole = compare(schema(), old_rules, new_rules)
+  expect whole is :complete(_)
+  for budget in [needed, needed + spare, 1 << 56] {
+    expect compare(schema(), old_rules, new_rules, budget) == whole
+  }
+
+  expect compare(schema(), old_rules, new_rules, Int(spare) % needed) is :incomplete(_)
+}
+
+test "a check that's cut short is never wrong" (before: Lines, after: Lines, region: Clauses) {
+  outside = changed_cases(before, after).filter(case => not meets(case, region))
+  intended = [conditions_of(region)]
+  var budget = 0
+  loop {
+    match check_edit(schema(), rules_of(before), rules_of(after), intended, budget) {
+      :undecided => {}
+      :escapes(:incomplete(found)) => {
+        listed = checked_cases(found, before, after)
+        expect not listed.is_empty() and listed == outside.filter(case => listed.has(case))
+      }
+      :escapes(:complete(found)) => {
+        expect not outside.is_empty() and checked_cases(found, before, after) == outside
+        return
+      }
+      :confined => {
+        expect outside.is_empty()
+        return
+      }
+    }
+
+    expect budget < 1_000_000
+    budget = budget * 3 + 1
+  }
+}

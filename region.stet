@@ -39,6 +39,13 @@ pub fn Region.example(self) -> Input {
 // The number of inputs in the region.
 pub fn Region.count(self) -> Nat {
   claim result.value() == block.volume(@block.sides)
+  claim every census: Census {
+    if census.is_of(@schema) {
+      result.value() == census.inputs.count(input => @holds(input))
+    }
+  } by {
+    if census.is_of(@schema) { region_is_counted(self, census) }
+  }
 
   @block.count()
 }

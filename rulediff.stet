@@ -16,11 +16,12 @@ pub module
 must not panic
 must terminate
 
-part schema, conditions, region, report, meaning
+part schema, conditions, region, report, meaning, census
 
 import big { Nat }
 import ./core/block { Block, Point }
 import ./core/budget { Budget, has_run_out }
+import ./core/counting
 import ./core/int_set { IntSet }
 import ./core/search { Found, Piece, Row }
 

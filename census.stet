@@ -19,10 +19,101 @@ pub spec fn Schema.are_same(self, a: Input, b: Input) -> Bool {
   every axis in @axes.value { a.get(axis.field.name) == b.get(axis.field.name) }
 }
 
+pub spec fn Census.count_in(self, region: Region) -> Int {
+  @inputs.count(input => region.holds(input))
+}
+
+// Whether each change's count is the number of possible inputs in its region, and the total is the
+// number that change outside the intended regions. An incomplete report's total may be lower.
+pub spec fn are_counts_exact<Outcome: Owned + Equal>(
+  report: Report<Outcome>,
+  schema: Schema,
+  old_rules: [Rule<Outcome>],
+  new_rules: [Rule<Outcome>],
+  intended: [List<Condition>],
+) -> Bool {
+  opaque
+  found = report.findings()
+  every census: Census {
+    if census.is_of(schema) {
+      changed =
+        census.inputs.count(input => changes_outside(schema, old_rules, new_rules, intended, input))
+      (every change in found.changes { change.count.value() == census.count_in(change.region) })
+        and found.count.value() <= changed
+        and (report is :incomplete(_) or found.count.value() == changed)
+    }
+  }
+}
+
+// A claim about every census would say nothing if there were none. A schema with 2^32 fields has no
+// census, since a Map can't hold one of its inputs.
+pub proof fn has_a_census(schema: Schema) {
+  require schema.field_count() < 1 << 32
+  claim any census: Census { census.is_of(schema) }
+
+  sides = schema.everything().sides
+  points = counting.points_in(sides)
+  prove every point in points { schema.everything().holds(point) } by {
+    counting.points_are_listed(sides, point)
+  }
+
+  census = Census { inputs: points.map(point => input_for(schema, point, point.size)) }
+  prove every at, point in points { schema.encodes(census.inputs[at], point) }
+  prove every input in census.inputs { schema.allows(input) }
+  prove every input: Input {
+    if schema.allows(input) {
+      census.inputs.count(each => schema.are_same(each, input)) == 1
+    }
+  } by {
+    if schema.point_of(input) is some(own) {
+      counting.points_are_listed(sides, own)
+      prove every at, point in points {
+        schema.are_same(census.inputs[at], input) == (point == own)
+      }
+    }
+  }
+
+  counting.points_are_listed(sides, schema.everything().corner())
+  prove census.is_of(schema)
+}
+
+proof fn report_is_counted<Outcome: Owned + Equal>(
+  report: Report<Outcome>,
+  schema: Schema,
+  old_rules: [Rule<Outcome>],
+  new_rules: [Rule<Outcome>],
+  intended: [List<Condition>],
+) {
+  require is_true_report(report, schema, old_rules, new_rules, intended)
+  claim are_counts_exact(report, schema, old_rules, new_rules, intended)
+
+  found = report.findings()
+  prove every census: Census {
+    if census.is_of(schema) {
+      (every change in found.changes { change.count.value() == census.count_in(change.region) })
+        and found.count.value() == census.inputs.sum(input => times_listed(found.changes, input))
+    }
+  } by {
+    prove every change in found.changes {
+      change.count.value() == census.count_in(change.region)
+    } by {
+      region_is_counted(change.region, census)
+    }
+
+    counting.count_both_ways(
+      found.changes,
+      census.inputs,
+      (change, input) => change.region.holds(input),
+    )
+  }
+
+  unfold are_counts_exact(report, schema, old_rules, new_rules, intended)
+}
+
 // A region's volume is the number of possible inputs that it has.
 proof fn region_is_counted(region: Region, census: Census) {
   require census.is_of(region.schema)
-  claim census.inputs.count(input => region.holds(input)) == block.volume(region.block.sides)
+  claim census.count_in(region) == block.volume(region.block.sides)
 
   schema = region.schema
   points = counting.points_in(region.block.sides)

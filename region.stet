@@ -40,9 +40,7 @@ pub fn Region.example(self) -> Input {
 pub fn Region.count(self) -> Nat {
   claim result.value() == block.volume(@block.sides)
   claim every census: Census {
-    if census.is_of(@schema) {
-      result.value() == census.inputs.count(input => @holds(input))
-    }
+    if census.is_of(@schema) { result.value() == census.count_in(self) }
   } by {
     if census.is_of(@schema) { region_is_counted(self, census) }
   }

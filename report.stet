@@ -15,6 +15,10 @@ fn report_outside<Outcome: Owned + Copy + Equal>(
       and every region in intended { schema.understands(region) })
   claim if succeeds { (result is :incomplete(_)) == has_run_out() }
   claim if succeeds {
+    are_counts_exact(result, schema, old_rules, new_rules, intended)
+  }
+
+  claim if succeeds {
     is_true_report(result, schema, old_rules, new_rules, intended)
   }
 
@@ -54,7 +58,9 @@ fn report_outside<Outcome: Owned + Copy + Equal>(
     }
   }
 
-  if is_complete { :complete(findings) } else { :incomplete(findings) }
+  report: Report<Outcome> = if is_complete { :complete(findings) } else { :incomplete(findings) }
+  proof report_is_counted(report, schema, old_rules, new_rules, intended)
+  report
 }
 
 // A row for each rule, and then one more for the inputs that no rule matches.

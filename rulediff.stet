@@ -88,6 +88,7 @@ pub fn compare<Outcome: Owned + Copy + Equal>(
     is_described(result.findings(), schema, old_rules, new_rules)
   }
 
+  claim if succeeds { are_counts_exact(result, schema, old_rules, new_rules, []) }
   claim if succeeds {
     every input: Input {
       is_changed = schema.allows(input) and outcome_differs(old_rules, new_rules, input)
@@ -126,6 +127,7 @@ pub fn check_edit<Outcome: Owned + Copy + Equal>(
 
   claim if succeeds and result is :escapes(report) {
     is_true_report(report, schema, old_rules, new_rules, intended)
+      and are_counts_exact(report, schema, old_rules, new_rules, intended)
       and report.findings().changes.first() is some(change)
       and changes_outside(schema, old_rules, new_rules, intended, change.example)
   }

@@ -70,6 +70,8 @@ pub type Schema { axes: Frozen<List<Axis>> }
     every i in 0..j { @axes[i].field.name != @axes[j].field.name }
   }
 
+  claim every axis in @axes.value { not axis.codes.is_empty() }
+
 pub Schema is Equal
 
 // A field with no values is refused, since there would be no inputs, and every edit would look
@@ -109,6 +111,8 @@ pub fn Schema.new(fields: [Field]) -> Schema fails SchemaError {
 
   Schema { axes: Frozen.of(axes) }
 }
+
+pub spec fn Schema.field_count(self) -> Int { @axes.size }
 
 // Whether the input is a possible one.
 pub spec fn Schema.allows(self, input: Input) -> Bool {

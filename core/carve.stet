@@ -5,7 +5,8 @@
 // blockers to cover them all. So this works as a SAT solver does: it first takes out every blocker
 // that leaves the block in one piece, and only then splits it, along the blocker that covers the
 // largest share of it.
-import ./block { Block, Point }
+import cost
+import ./block { Block, Point, weight_of }
 import ./budget { Budget, has_run_out }
 import ./int_set { IntSet }
 
@@ -15,6 +16,14 @@ const steps_to_store = 200
 
 pub spec fn is_blocked(blockers: [read Block], point: [Int]) -> Bool {
   any blocker in blockers { blocker.holds(point) }
+}
+
+// The most work, as Stet counts it, that's done for each step of the budget.
+pub const work_per_step = 40
+
+// The number of sides that the blockers have among them.
+pub spec fn total_width(blockers: [read Block]) -> Int {
+  blockers.sum(blocker => blocker.sides.size)
 }
 
 // How many of the pieces have the point.
@@ -31,6 +40,13 @@ pub fn carve(
 ) {
   require pieces.is_empty()
   claim fails == has_run_out()
+
+  // The work is paid for, apart from a first look at the block and working out a cost that's
+  // refused.
+  claim cost.steps() + pieces.size
+    <= work_per_step * (old budget.steps_left - budget.steps_left)
+      + 3 * ((old block).sides.size + 1)
+      + if fails { total_width(old blockers) } else { 0 }
   claim every piece in pieces { not piece.is_empty() }
   claim every point: Point {
     times_held(pieces, point)
@@ -47,6 +63,13 @@ pub fn carve(
   var pending: List<Part> = [Part { block, blockers }]
   while not pending.is_empty() {
     decreases (budget.steps_left, pending.size)
+    invariant every part in pending {
+      part.block.sides.size == (old block).sides.size
+        and total_width(part.blockers) <= total_width(old blockers)
+    }
+
+    invariant cost.steps() + pieces.size + pending.sum(part => 2 + part.block.sides.size)
+      <= work_per_step * (old budget.steps_left - budget.steps_left) + (old block).sides.size + 3
     invariant every point: Point {
       times_held(pieces, point) + pending.count(part => part.holds(point))
         == Int((old block).holds(point) and not is_blocked(old blockers, point))
@@ -65,7 +88,7 @@ pub fn carve(
       :look_again => pending.push(part)
       :split(field, values) => {
         budget.spend(part.block.weight() + part.blockers.size)
-        var inside = copy part
+        var inside = Part { block: part.block.copied(), blockers: copy part.blockers }
         inside.block.restrict(field, values)
         part.block.exclude(field, values)
 
@@ -88,6 +111,21 @@ type NextStep = nothing_left | look_again | split(Size, IntSet)
 
 // Goes once through the blockers, and is rid of all those that don't call for a split.
 fn Part.trim(edit self, edit budget: Budget) -> NextStep {
+  claim @block.sides.size == old @block.sides.size
+    and total_width(@blockers) <= total_width(old @blockers)
+  claim if fails {
+    cost.steps()
+      <= work_per_step * (old budget.steps_left - budget.steps_left)
+        + 1
+        + @block.sides.size
+        + total_width(old @blockers)
+  } else {
+    cost.steps()
+        + 6 * (if result is :split(_, values) { values.ranges.size } else { 0 })
+        + (if (old @blockers).is_empty() { 0 } else { 2 + @block.sides.size })
+      <= work_per_step * (old budget.steps_left - budget.steps_left)
+  }
+
   claim fails == has_run_out()
   claim if succeeds and result is :split(field, _) { field < @block.sides.size }
   claim if succeeds and not (old @blockers).is_empty() { budget.steps_left < old budget.steps_left }
@@ -100,6 +138,12 @@ fn Part.trim(edit self, edit budget: Budget) -> NextStep {
   var kept = List<read Block>(), has_shrunk = false
   var best: (Size, read IntSet)? = none, best_share = -1.0
   for at, blocker in @blockers {
+    invariant @block.sides.size == old @block.sides.size
+      and total_width(kept) <= total_width(@blockers[..at])
+    invariant cost.steps()
+        + 7 * (if best is some((_, values)) { values.ranges.size } else { 0 })
+        + (if at == 0 { 0 } else { 2 + @block.sides.size })
+      <= work_per_step * (old budget.steps_left - budget.steps_left)
     invariant if best is some((field, _)) { field < @block.sides.size }
     invariant every point: Point {
       (@block.holds(point) and not is_blocked(kept, point))
@@ -135,6 +179,7 @@ fn Part.trim(edit self, edit budget: Budget) -> NextStep {
 type Contact = apart | covered | sticks_out(Size, Size)
 
 fn contact(block: Block, blocker: Block) -> Contact {
+  claim cost.steps() <= 4 * (weight_of(block.sides) + weight_of(blocker.sides))
   claim if result is :sticks_out(field, _) { field < block.sides.size == blocker.sides.size }
   claim every point: Point {
     if block.holds(point) {
@@ -150,6 +195,9 @@ fn contact(block: Block, blocker: Block) -> Contact {
   if not block.overlaps(blocker) { return :apart }
   var first = 0, fields = 0
   for field, side in block.sides {
+    invariant cost.steps()
+      <= 2 * (weight_of(block.sides) + weight_of(blocker.sides))
+        + 2 * (weight_of(block.sides[..field]) + weight_of(blocker.sides[..field]))
     invariant 0 <= fields <= field and (fields == 0 or 0 <= first < field)
     invariant fields > 1 or every done in 0..field {
       (fields == 1 and done == first) or every value: Int {
@@ -168,9 +216,13 @@ fn contact(block: Block, blocker: Block) -> Contact {
 // Roughly what fraction of the block is in the blocker. This only steers the choice of a split.
 fn share_covered(block: Block, blocker: Block) -> F64 {
   require block.sides.size == blocker.sides.size
+  claim cost.steps() <= 6 * (weight_of(block.sides) + weight_of(blocker.sides))
 
   var share = 1.0
   for field, side in block.sides {
+    invariant cost.steps()
+      <= 6 * (weight_of(block.sides[..field]) + weight_of(blocker.sides[..field]))
+
     if side.is_within(blocker.sides[field]) { continue }
     share *= F64(side.intersection(blocker.sides[field]).count()) / F64(side.count())
   }

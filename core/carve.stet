@@ -40,12 +40,13 @@ pub fn carve(
 ) {
   require pieces.is_empty()
   claim fails == has_run_out()
+  claim budget.steps_left <= old budget.steps_left
 
   // The work is paid for, apart from a first look at the block and working out a cost that's
   // refused.
-  claim cost.steps() + pieces.size
+  claim cost.steps() + 3 * pieces.size
     <= work_per_step * (old budget.steps_left - budget.steps_left)
-      + 3 * ((old block).sides.size + 1)
+      + 3 * ((old block).sides.size + 2)
       + if fails { total_width(old blockers) } else { 0 }
   claim every piece in pieces { not piece.is_empty() }
   claim every point: Point {
@@ -68,8 +69,8 @@ pub fn carve(
         and total_width(part.blockers) <= total_width(old blockers)
     }
 
-    invariant cost.steps() + pieces.size + pending.sum(part => 2 + part.block.sides.size)
-      <= work_per_step * (old budget.steps_left - budget.steps_left) + (old block).sides.size + 3
+    invariant cost.steps() + 3 * pieces.size + pending.sum(part => 4 + part.block.sides.size)
+      <= work_per_step * (old budget.steps_left - budget.steps_left) + (old block).sides.size + 5
     invariant every point: Point {
       times_held(pieces, point) + pending.count(part => part.holds(point))
         == Int((old block).holds(point) and not is_blocked(old blockers, point))
@@ -122,7 +123,7 @@ fn Part.trim(edit self, edit budget: Budget) -> NextStep {
   } else {
     cost.steps()
         + 6 * (if result is :split(_, values) { values.ranges.size } else { 0 })
-        + (if (old @blockers).is_empty() { 0 } else { 2 + @block.sides.size })
+        + (if (old @blockers).is_empty() { 0 } else { 4 + @block.sides.size })
       <= work_per_step * (old budget.steps_left - budget.steps_left)
   }
 
@@ -142,7 +143,7 @@ fn Part.trim(edit self, edit budget: Budget) -> NextStep {
       and total_width(kept) <= total_width(@blockers[..at])
     invariant cost.steps()
         + 7 * (if best is some((_, values)) { values.ranges.size } else { 0 })
-        + (if at == 0 { 0 } else { 2 + @block.sides.size })
+        + (if at == 0 { 0 } else { 4 + @block.sides.size })
       <= work_per_step * (old budget.steps_left - budget.steps_left)
     invariant if best is some((field, _)) { field < @block.sides.size }
     invariant every point: Point {

@@ -12,3 +12,11 @@ test "the rivals are the rows that neither twin rules out" (
     expect rivals.next_row(twin) == expected
   }
 }
+
+// The budget doesn't pay for skipping rows. Looking at them all again would take 10^11 steps here,
+// and the test would run out of time.
+test "a row that's been passed isn't looked at again" {
+  size = 500_000
+  var rivals = Rivals.new(List.filled_by(size, j => Size(j)))
+  for i in 0..size { expect rivals.next_row(i) == [i] }
+}

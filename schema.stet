@@ -155,7 +155,15 @@ fn Schema.input_at(self, point: [Int]) -> Input {
 }
 
 // The block of all possible inputs.
-fn Schema.everything(self) -> Block { Block { sides: @axes.map(axis => axis.codes) } }
+fn Schema.everything(self) -> Block {
+  claim every input: Input {
+    every point: Point {
+      if @encodes(input, point) { result.holds(point) }
+    }
+  }
+
+  Block { sides: @axes.map(axis => axis.codes) }
+}
 
 // A field whose values are numbered. An integer is its own code, and a category's code is its
 // position in `names`.
@@ -185,6 +193,8 @@ fn Axis.new(field: Field) -> Axis {
         names.push(name)
       }
 
+      prove if listed.first() is some(first) { positions.has(first) and names.size > 0 }
+      prove if names.first() is some(first) { positions.has(first) and listed.has(first) }
       Axis { field, codes: IntSet.of([Range { low: 0, high: names.size - 1 }]), names, positions }
     }
   }

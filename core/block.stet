@@ -37,6 +37,12 @@ pub fn Block.is_empty(self) -> Bool {
 pub fn Block.overlaps(self, other: Block) -> Bool {
   claim result or every point: Point { not (@holds(point) and other.holds(point)) }
   claim if result { @sides.size == other.sides.size }
+  claim if result {
+    every field, side in @sides {
+      any value: Int { side.holds(value) and other.sides[field].holds(value) }
+    }
+  }
+
   claim cost.steps() <= 2 * (weight_of(@sides) + weight_of(other.sides))
 
   if @sides.size != other.sides.size { return false }

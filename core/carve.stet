@@ -129,6 +129,13 @@ fn Part.trim(edit self, edit budget: Budget) -> NextStep {
 
   claim fails == has_run_out()
   claim if succeeds and result is :split(field, _) { field < @block.sides.size }
+
+  // A split is never wasted, since it leaves some of the block on each side.
+  claim if succeeds and result is :split(field, values) { @block.sides[field].straddles(values) }
+  claim if succeeds and result is :look_again and not (old @blockers).is_empty() {
+    @blockers.size < old @blockers.size
+  }
+
   claim if succeeds and not (old @blockers).is_empty() { budget.steps_left < old budget.steps_left }
   claim if succeeds {
     every point: Point {
@@ -137,7 +144,7 @@ fn Part.trim(edit self, edit budget: Budget) -> NextStep {
   }
 
   var kept = List<read Block>(), has_shrunk = false
-  var best: (Size, read IntSet)? = none, best_share = -1.0
+  var best: (Size, read IntSet)? = none, best_share = 0.0
   for at, blocker in @blockers {
     invariant @block.sides.size == old @block.sides.size
       and total_width(kept) <= total_width(@blockers[..at])
@@ -146,6 +153,11 @@ fn Part.trim(edit self, edit budget: Budget) -> NextStep {
         + (if at == 0 { 0 } else { 4 + @block.sides.size })
       <= work_per_step * (old budget.steps_left - budget.steps_left)
     invariant if best is some((field, _)) { field < @block.sides.size }
+    invariant if not has_shrunk and best is some((field, values)) {
+      @block.sides[field].straddles(values)
+    }
+
+    invariant kept.size + Int(has_shrunk) <= at and (best is not none or kept.is_empty())
     invariant every point: Point {
       (@block.holds(point) and not is_blocked(kept, point))
         == ((old @block).holds(point) and not is_blocked(@blockers[..at], point))
@@ -161,7 +173,10 @@ fn Part.trim(edit self, edit budget: Budget) -> NextStep {
       }
       :sticks_out(field, _) => {
         share = share_covered(@block, blocker)
-        if share > best_share { (best, best_share) = ((field, blocker.sides[field]), share) }
+        if best is none or share > best_share {
+          (best, best_share) = ((field, blocker.sides[field]), share)
+        }
+
         kept.push(blocker)
       }
     }
@@ -182,6 +197,7 @@ type Contact = apart | covered | sticks_out(Size, Size)
 fn contact(block: Block, blocker: Block) -> Contact {
   claim cost.steps() <= 4 * (weight_of(block.sides) + weight_of(blocker.sides))
   claim if result is :sticks_out(field, _) { field < block.sides.size == blocker.sides.size }
+  claim if result is :sticks_out(field, _) { block.sides[field].straddles(blocker.sides[field]) }
   claim every point: Point {
     if block.holds(point) {
       match result {

@@ -23,6 +23,12 @@ pub IntSet is Equal
 
 pub spec fn IntSet.holds(self, value: Int) -> Bool { covered(@ranges, value) }
 
+// Whether the set has some values that are in the other, and some that aren't.
+pub spec fn IntSet.straddles(self, other: IntSet) -> Bool {
+  (any value: Int { @holds(value) and other.holds(value) })
+    and any value: Int { @holds(value) and not other.holds(value) }
+}
+
 // The union of ranges that may overlap, be empty or come in any order.
 pub fn IntSet.of(ranges: [Range]) -> IntSet {
   claim every value: Int { result.holds(value) == covered(ranges, value) }
@@ -48,7 +54,12 @@ pub fn IntSet.of(ranges: [Range]) -> IntSet {
   IntSet { ranges: merged }
 }
 
-pub fn IntSet.is_empty(self) -> Bool { @ranges.is_empty() }
+pub fn IntSet.is_empty(self) -> Bool {
+  claim result == every value: Int { not @holds(value) }
+
+  prove if @ranges.first() is some(first) { @holds(first.low) }
+  @ranges.is_empty()
+}
 
 pub fn IntSet.has(self, value: Int) -> Bool {
   claim result == @holds(value)
@@ -139,10 +150,8 @@ pub fn IntSet.overlaps(self, other: IntSet) -> Bool {
 }
 
 pub fn IntSet.is_within(self, other: IntSet) -> Bool {
-  claim if result {
-    every value: Int {
-      if @holds(value) { other.holds(value) }
-    }
+  claim result == every value: Int {
+    if @holds(value) { other.holds(value) }
   }
 
   claim cost.steps() <= @ranges.size + other.ranges.size
@@ -150,7 +159,16 @@ pub fn IntSet.is_within(self, other: IntSet) -> Bool {
   var j = 0
   for mine in @ranges {
     while j < other.ranges.size and other.ranges[j].high < mine.high { j += 1 }
-    if j == other.ranges.size or other.ranges[j].low > mine.low { return false }
+    if j == other.ranges.size or other.ranges[j].low > mine.low {
+      spec missing = if j < other.ranges.size and other.ranges[j].low <= mine.high {
+        other.ranges[j].low - 1
+      } else {
+        mine.high
+      }
+
+      prove @holds(missing) and not other.holds(missing)
+      return false
+    }
   }
 
   true

@@ -153,9 +153,33 @@ pub spec fn Schema.understands(self, conditions: [Condition]) -> Bool {
   }
 }
 
+// Whether the field really has this problem with the test.
+pub spec fn Field.has_problem(self, test: Test, problem: Problem) -> Bool {
+  match problem {
+    :unknown_field => false
+    :wrong_kind => (test is :in_ranges(_)) != (@domain is :integers(_))
+    :backwards_range(range) =>
+      test is :in_ranges(ranges) and ranges.has(range) and range.low > range.high
+    :unknown_category(name) =>
+      test is :one_of(names) | :none_of(names) and names.has(name) and not @allows(:category(name))
+  }
+}
+
+// Whether one of the conditions really has the fault.
+pub spec fn Schema.has_fault(self, conditions: [Condition], fault: BadCondition) -> Bool {
+  any condition in conditions {
+    condition.field == fault.field
+      and match @axes.first_where(axis => axis.field.name == fault.field) {
+        some(axis) => axis.field.has_problem(condition.test, fault.problem)
+        none => fault.problem is :unknown_field
+      }
+  }
+}
+
 // The block of the possible inputs that meet all the conditions.
 fn Schema.block_of(self, conditions: [Condition]) -> Block fails BadCondition {
   claim succeeds == @understands(conditions)
+  claim if fails fault { @has_fault(conditions, fault) }
   claim if succeeds {
     every point: Point {
       if result.holds(point) { @everything().holds(point) }
@@ -192,6 +216,7 @@ fn Schema.block_of(self, conditions: [Condition]) -> Block fails BadCondition {
 
 fn Axis.codes_passing(self, test: Test) -> IntSet fails Problem {
   claim succeeds == @field.understands(test)
+  claim if fails problem { @field.has_problem(test, problem) }
   claim if succeeds {
     every code: Int {
       if @codes.holds(code) { result.holds(code) == test.passes(@value_of(code)) }

@@ -5,6 +5,21 @@ pub spec fn are_understood<Outcome: Owned>(schema: Schema, rules: [Rule<Outcome>
   every rule in rules { schema.understands(rule.when) }
 }
 
+// Whether the rule or region that the error names has the fault that it names.
+pub spec fn is_true_error<Outcome: Owned>(
+  error: RuleError,
+  schema: Schema,
+  old_rules: [Rule<Outcome>],
+  new_rules: [Rule<Outcome>],
+  intended: [List<Condition>],
+) -> Bool {
+  match error.place {
+    :old_rule(at) => at < old_rules.size and schema.has_fault(old_rules[at].when, error.cause)
+    :new_rule(at) => at < new_rules.size and schema.has_fault(new_rules[at].when, error.cause)
+    :intended(at) => at < intended.size and schema.has_fault(intended[at], error.cause)
+  }
+}
+
 pub spec fn first_match<Outcome: Owned>(rules: [Rule<Outcome>], input: Input) -> Int? {
   rules.find_where(rule => matches(rule.when, input))
 }

@@ -13,6 +13,7 @@ fn report_outside<Outcome: Owned + Copy + Equal>(
     == (are_understood(schema, old_rules)
       and are_understood(schema, new_rules)
       and every region in intended { schema.understands(region) })
+  claim if fails error { is_true_error(error, schema, old_rules, new_rules, intended) }
   claim if succeeds { (result is :incomplete(_)) == has_run_out() }
   claim if succeeds {
     are_counts_exact(result, schema, old_rules, new_rules, intended)
@@ -70,6 +71,12 @@ fn rows_of<Outcome: Owned + Copy>(
   place_of: fn(Size) -> Place,
 ) -> List<Row<Outcome?>> {
   claim succeeds == are_understood(schema, rules)
+  claim if fails error {
+    any at, rule in rules {
+      error.place == place_of(at) and schema.has_fault(rule.when, error.cause)
+    }
+  }
+
   claim if succeeds { stand_for(result, schema, rules) }
 
   var rows = List<Row<Outcome?>>()
@@ -87,6 +94,12 @@ fn rows_of<Outcome: Owned + Copy>(
 
 fn blocks_of(schema: Schema, intended: [List<Condition>]) -> List<Block> {
   claim succeeds == every region in intended { schema.understands(region) }
+  claim if fails error {
+    error.place is :intended(at)
+      and at < intended.size
+      and schema.has_fault(intended[at], error.cause)
+  }
+
   claim if succeeds {
     result.size == intended.size
       and every at, region in intended { agrees(result[at], schema, region) }

@@ -84,6 +84,7 @@ pub fn compare<Outcome: Owned + Copy + Equal>(
 ) -> Report<Outcome> fails RuleError {
   claim terminates
   claim succeeds == (are_understood(schema, old_rules) and are_understood(schema, new_rules))
+  claim if fails error { is_true_error(error, schema, old_rules, new_rules, []) }
   claim if succeeds {
     is_described(result.findings(), schema, old_rules, new_rules)
   }
@@ -119,6 +120,7 @@ pub fn check_edit<Outcome: Owned + Copy + Equal>(
     == (are_understood(schema, old_rules)
       and are_understood(schema, new_rules)
       and every region in intended { schema.understands(region) })
+  claim if fails error { is_true_error(error, schema, old_rules, new_rules, intended) }
   claim if succeeds and result is :confined {
     every input: Input {
       not changes_outside(schema, old_rules, new_rules, intended, input)

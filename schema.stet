@@ -194,7 +194,6 @@ fn Axis.new(field: Field) -> Axis {
       }
 
       prove if listed.first() is some(first) { positions.has(first) and names.size > 0 }
-      prove if names.first() is some(first) { positions.has(first) and listed.has(first) }
       Axis { field, codes: IntSet.of([Range { low: 0, high: names.size - 1 }]), names, positions }
     }
   }

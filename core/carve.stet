@@ -215,7 +215,6 @@ fn contact(block: Block, blocker: Block) -> Contact {
     invariant cost.steps()
       <= 2 * (weight_of(block.sides) + weight_of(blocker.sides))
         + 2 * (weight_of(block.sides[..field]) + weight_of(blocker.sides[..field]))
-    invariant 0 <= fields <= field and (fields == 0 or 0 <= first < field)
     invariant fields > 1 or every done in 0..field {
       (fields == 1 and done == first) or every value: Int {
         if block.sides[done].holds(value) { blocker.sides[done].holds(value) }

@@ -50,8 +50,6 @@ pub proof fn points_are_listed(sides: [IntSet], point: [Int]) {
     if point.last() is some(value) {
       points_are_listed(rest, point[..point.size - 1])
       values_are_listed(last.ranges, value)
-      prove is_inside(sides, point)
-        == (is_inside(rest, point[..point.size - 1]) and last.holds(value))
     }
   }
 }
@@ -85,13 +83,7 @@ proof fn extension_multiplies(points: [List<Int>], values: [Int], point: [Int]) 
 
   if values.last() is some(last) {
     extension_multiplies(points, values[..values.size - 1], point)
-    one_extension(points, last, point)
   }
-}
-
-proof fn one_extension(points: [List<Int>], value: Int, point: [Int]) {
-  claim times_among(points.map(each => each + [value]), point)
-    == if point.last() == value { times_among(points, point[..point.size - 1]) } else { 0 }
 }
 
 // If some pairs of an x and a y are linked, they can be counted from either side.

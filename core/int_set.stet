@@ -107,7 +107,6 @@ fn IntSet.complement(self) -> IntSet {
   var gaps = List<Range>(), low = Int.min_value()
   for at, range in @ranges {
     invariant low == if at == 0 { Int.min_value() } else { @ranges[at - 1].high + 1 }
-    invariant every gap in gaps { gap.high + 1 < low }
     invariant every value: Int { covered(gaps, value) == (value < low and not @holds(value)) }
 
     if low < range.low { gaps.push(Range { low, high: range.low - 1 }) }

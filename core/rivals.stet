@@ -63,8 +63,6 @@ pub fn Rivals.next_row(edit self, twin: Size) -> List<Size> {
 
     var candidate = at + @skip[at]
     while candidate < @twins_of_new.size and @twins_of_new[candidate] < @old_row {
-      invariant every passed in at..candidate { @twins_of_new[passed] < @old_row }
-
       candidate += 1 + @skip[candidate + 1]
     }
 

@@ -178,6 +178,8 @@ fn search_pair<Outcome: Owned + Equal>(
   blockers = blockers_of(old_rows[..i], new_rows[..j], ignored)
   prove width_of(old_rows[..i]) <= width_of(old_rows)
     and width_of(new_rows[..j]) <= width_of(new_rows)
+
+  // What's left after carving is just where these two rows win.
   prove every point: Point {
     (old_row.block.holds(point) and new_row.block.holds(point) and not is_blocked(blockers, point))
       == (winner(old_rows, point) == i

@@ -112,8 +112,12 @@ type NextStep = nothing_left | look_again | split(Size, IntSet)
 
 // Goes once through the blockers, and is rid of all those that don't call for a split.
 fn Part.trim(edit self, edit budget: Budget) -> NextStep {
+  require not @blockers.is_empty()
   claim @block.sides.size == old @block.sides.size
     and total_width(@blockers) <= total_width(old @blockers)
+
+  // The work is paid for. So is the caller's next look at the part, and its use of a split's
+  // values.
   claim if fails {
     cost.steps()
       <= work_per_step * (old budget.steps_left - budget.steps_left)
@@ -123,7 +127,8 @@ fn Part.trim(edit self, edit budget: Budget) -> NextStep {
   } else {
     cost.steps()
         + 6 * (if result is :split(_, values) { values.ranges.size } else { 0 })
-        + (if (old @blockers).is_empty() { 0 } else { 4 + @block.sides.size })
+        + 4
+        + @block.sides.size
       <= work_per_step * (old budget.steps_left - budget.steps_left)
   }
 
@@ -132,25 +137,24 @@ fn Part.trim(edit self, edit budget: Budget) -> NextStep {
 
   // A split is never wasted, since it leaves some of the block on each side.
   claim if succeeds and result is :split(field, values) { @block.sides[field].straddles(values) }
-  claim if succeeds and result is :look_again and not (old @blockers).is_empty() {
-    @blockers.size < old @blockers.size
-  }
+  claim if succeeds and result is :look_again { @blockers.size < old @blockers.size }
 
-  claim if succeeds and not (old @blockers).is_empty() { budget.steps_left < old budget.steps_left }
+  claim if succeeds { budget.steps_left < old budget.steps_left }
   claim if succeeds {
     every point: Point {
       (old self).holds(point) == (result is not :nothing_left and @holds(point))
     }
   }
 
-  var kept = List<read Block>(), has_shrunk = false
+  var kept = List<read Block>(), has_shrunk = false, weight = @block.weight()
   var best: (Size, read IntSet)? = none, best_share = 0.0
   for at, blocker in @blockers {
+    invariant weight == weight_of(@block.sides) and 0 <= weight <= 1 << 112
     invariant @block.sides.size == old @block.sides.size
       and total_width(kept) <= total_width(@blockers[..at])
     invariant cost.steps()
         + 7 * (if best is some((_, values)) { values.ranges.size } else { 0 })
-        + (if at == 0 { 0 } else { 4 + @block.sides.size })
+        + (if at == 0 { -@block.sides.size } else { 4 + @block.sides.size })
       <= work_per_step * (old budget.steps_left - budget.steps_left)
     invariant if best is some((field, _)) { field < @block.sides.size }
     invariant if not has_shrunk and best is some((field, values)) {
@@ -163,13 +167,13 @@ fn Part.trim(edit self, edit budget: Budget) -> NextStep {
         == ((old @block).holds(point) and not is_blocked(@blockers[..at], point))
     }
 
-    budget.spend(1 + @block.weight() + blocker.weight())
+    budget.spend(1 + weight + blocker.weight())
     match contact(@block, blocker) {
       :apart => {}
       :covered => return :nothing_left
       :sticks_out(field, 1) => {
         @block.exclude(field, blocker.sides[field])
-        has_shrunk = true
+        (has_shrunk, weight) = (true, @block.weight())
       }
       :sticks_out(field, _) => {
         share = share_covered(@block, blocker)

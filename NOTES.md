@@ -17,6 +17,9 @@
 4. The counts are exact, however large they get.
 5. An edit is only passed as staying inside the intended region if nothing outside it changes.
 6. A report that was cut short by the budget is marked incomplete, and what it does list is true.
+   No other report is marked so, and the search pays the budget for its work.
+7. A region's conditions are accepted as an intended region, and match just its inputs.
+8. No call panics or runs forever.
 
 ## Other rules
 - A range in a condition may reach past its field's ends. Only the possible inputs count.
@@ -31,4 +34,5 @@
 - An example has the lowest integer and the earliest category of its region in each field.
 - An empty list of intended regions allows no change. An intended region with no conditions allows all.
 - The budget counts steps and not time, so the same call always gives the same report. It covers the
-  search, and not reading the rules before it, or writing out the regions that it found.
+  search, and not reading the rules before it, or writing out the regions that it found. Comparing
+  two outcomes is charged the same whatever their size, so large outcomes make a step take longer.

@@ -69,20 +69,37 @@ These times are from bench/main.stet, on made-up price tables with five fields a
 | Every rule cut in two | 0.4 s | incomplete | incomplete |
 
 ## What's proved
-For every schema, pair of lists and budget:
+**Reports,** for every schema, pair of lists and budget:
 - In a complete report, an input is in a region exactly when it's a possible input whose outcome differs. So a rewrite that keeps every outcome has no regions.
 - No input is in two regions, and an incomplete report has no input whose outcome is the same.
 - A change names the rules and outcomes that win on every input of its region, and its example is in that region.
-- A region's count is the product of the number of values that it has in each field, and the total is the sum of those counts.
+- A region's count is the number of possible inputs in it, however large. The total is the sum of those counts, and in a complete report it's the number of inputs that change.
 - `:confined` means that nothing changes outside the intended regions. `:escapes` comes with an example that does, and the points above hold of its report, for the inputs outside those regions.
-- Among the possible inputs, a region's `conditions()` match just those that it has.
-- `compare` and `check_edit` always end, and fail exactly when a condition has one of the faults listed above.
+- The schema accepts a region's `conditions()`, and among the possible inputs they match just those that the region has. So an edit never escapes the regions of its own complete report.
 
-The proofs are checked for outcomes that are Ints, Texts and a sample variant (proved.stet), and are about calls that don't panic. meaning.stet defines their terms.
+**What you give it:**
+- `integer_field` and `category_field` allow just the values that you name. `between`, `at_least`, `at_most`, `in_ranges`, `one_of` and `none_of` match just the values that they say, up to the ends of Int.
+- `Schema.new` fails exactly when two fields have the same name or one has no values, and its error names such a field.
+- `compare` and `check_edit` fail exactly when a condition has one of the faults listed above. The rule or region that the error names really has that fault.
+
+**The budget:**
+- A report is incomplete, or a check undecided, exactly when the search asked for more steps than were left of your budget. It asks for none after that.
+- The search looks at no more than `budget + 1` pairs of rules. Its work on each pair is at most 80 of Stet's steps (loop iterations, roughly) for each step that it pays. When the budget runs out, add one look at each field of each rule and intended region.
+- The search doesn't go in circles. Each pass over a block of inputs finishes with it, drops one of the rules that it has to look at, or finds a cut that leaves inputs on both sides.
+
+**Panics and ending:** nothing in the package panics, and every call ends.
+
+### Where the proofs stop
+- They're checked for outcomes that are Ints, Texts and a sample variant (proved.stet). That an edit never escapes its own report is checked for Ints. meaning.stet and census.stet define their terms.
+- They don't say how many steps a comparison needs, so they don't promise that any given budget is enough.
+- The limit on work leaves out reading the rules, choosing the pairs, comparing two outcomes for each pair, and writing out the regions. It's not a limit on time or memory.
+- They don't cover running out of memory, or what happens inside your outcome's `==`.
+- A few indexes are still checked at run time, though they're proved never to fail. Stet doesn't carry those proofs over to an importer, so a program that says `must not panic` itself can't call `compare` or `check_edit`. One that says `must only panic explicitly` or `must terminate` can.
 
 ## What's only tested
-- That a report is complete when the budget is ample, and how many steps a comparison takes.
-- That the counts equal what's found by trying every input, and the order of the changes.
-- Which schemas are refused, the helpers such as `between` that build fields and conditions, and all printed text, including the details of errors.
+- That a report is complete when the budget is ample, that a larger budget only adds to a report, and that a small edit of a long list takes steps in proportion to its length. The longest list that's tested has 100,000 rules.
+- The order of the changes, and that an example has its region's lowest values.
+- That `conditions()` leaves out the fields that a region doesn't narrow, and all printed text.
+- That a program can add the package with no warning of a panic, and release it with an outcome type of its own (test/importer.sh).
 
-Some indexes and sums inside the search are checked at run time. No input is known to make one fail.
+Reports are also compared with two plain models. One tries every input of a small schema, and the other draws schemas whose fields reach the ends of Int.

@@ -14,6 +14,8 @@ fn report_outside<Outcome: Owned + Copy + Equal>(
       and are_understood(schema, new_rules)
       and every region in intended { schema.understands(region) })
   claim if fails error { is_true_error(error, schema, old_rules, new_rules, intended) }
+  claim pairs_tried() <= budget + 1
+  claim if succeeds { looks_taken() <= budget }
   claim if succeeds { (result is :incomplete(_)) == has_run_out() }
   claim if succeeds {
     are_counts_exact(result, schema, old_rules, new_rules, intended)

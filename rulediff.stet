@@ -21,9 +21,10 @@ part schema, conditions, region, report, meaning, census
 import big { Nat }
 import ./core/block { Block, Point }
 import ./core/budget { Budget, has_run_out }
+import ./core/carve { looks_taken }
 import ./core/counting
 import ./core/int_set { IntSet }
-import ./core/search { Found, Piece, Row }
+import ./core/search { Found, Piece, Row, pairs_tried }
 
 // The steps that a comparison may take, unless its caller says otherwise. A step is about one look
 // at one range of values.
@@ -102,6 +103,8 @@ pub fn compare<Outcome: Owned + Copy + Equal>(
   claim if succeeds { (result is :incomplete(_)) == has_run_out() }
   claim before Budget.new(steps) { steps == budget and Budget.new never called }
   claim before Budget.spend(_, _) { not has_run_out() }
+  claim pairs_tried() <= budget + 1
+  claim if succeeds { looks_taken() <= budget }
 
   report_outside(schema, old_rules, new_rules, [], budget)
 }
@@ -141,6 +144,8 @@ pub fn check_edit<Outcome: Owned + Copy + Equal>(
 
   claim before Budget.new(steps) { steps == budget and Budget.new never called }
   claim before Budget.spend(_, _) { not has_run_out() }
+  claim pairs_tried() <= budget + 1
+  claim if succeeds { looks_taken() <= budget }
 
   report = report_outside(schema, old_rules, new_rules, intended, budget)
   match report {

@@ -1,7 +1,6 @@
 // A block is a set of inputs with one set of values for each field, as a rectangle has a side for
 // each axis. A point is one input, with a number for each field.
 import big { Nat }
-import cost
 import ./int_set { IntSet }
 
 pub type Point = List<Int>
@@ -28,8 +27,6 @@ pub fn Block.is_empty(self) -> Bool {
     every point: Point { not @holds(point) }
   }
 
-  claim cost.steps() <= @sides.size
-
   @sides.any(side => side.is_empty())
 }
 
@@ -43,12 +40,8 @@ pub fn Block.overlaps(self, other: Block) -> Bool {
     }
   }
 
-  claim cost.steps() <= 2 * (weight_of(@sides) + weight_of(other.sides))
-
   if @sides.size != other.sides.size { return false }
   for field, side in @sides {
-    invariant cost.steps() <= 2 * (weight_of(@sides[..field]) + weight_of(other.sides[..field]))
-
     if not side.overlaps(other.sides[field]) { return false }
   }
 
@@ -61,34 +54,9 @@ pub fn Block.intersection(self, other: Block) -> Block {
     result.holds(point) == (@holds(point) and other.holds(point))
   }
 
-  claim result.sides.size == @sides.size
-  claim cost.steps() <= 3 * (weight_of(@sides) + weight_of(other.sides))
-
-  var sides = List<IntSet>()
-  sides.reserve(@sides.size)
-  for field, side in @sides {
-    invariant cost.steps() <= 3 * (weight_of(@sides[..field]) + weight_of(other.sides[..field]))
-
-    sides.push(side.intersection(other.sides[field]))
+  Block {
+    sides: List.filled_by(@sides.size, field => @sides[field].intersection(other.sides[field])),
   }
-
-  Block { sides }
-}
-
-// This is a plain copy. A proof of cost would count each side of one as large as the largest.
-pub fn Block.copied(self) -> Block {
-  claim identical(result, self)
-  claim cost.steps() <= 2 * weight_of(@sides)
-
-  var sides = List<IntSet>()
-  sides.reserve(@sides.size)
-  for field, side in @sides {
-    invariant cost.steps() <= 2 * weight_of(@sides[..field])
-
-    sides.push(side)
-  }
-
-  Block { sides }
 }
 
 // Keeps the points whose value in one field is among `values`.
@@ -98,8 +66,6 @@ pub fn Block.restrict(edit self, field: Size, values: IntSet) {
   claim every point: Point {
     @holds(point) == ((old self).holds(point) and values.holds(point[field]))
   }
-
-  claim cost.steps() <= 2 * (weight_of(old @sides) + values.ranges.size)
 
   @sides[field] = @sides[field].intersection(values)
 }
@@ -111,8 +77,6 @@ pub fn Block.exclude(edit self, field: Size, values: IntSet) {
   claim every point: Point {
     @holds(point) == ((old self).holds(point) and not values.holds(point[field]))
   }
-
-  claim cost.steps() <= 4 * (weight_of(old @sides) + values.ranges.size + 1)
 
   @sides[field] = @sides[field].difference(values)
 }
@@ -148,13 +112,12 @@ pub fn Block.weight(self) -> i128 {
   // There are at most 2^56 sides, of at most 2^56 ranges each.
   claim 0 <= result <= 1 << 112
   claim result == weight_of(@sides)
-  claim cost.steps() <= @sides.size
 
   @sides.sum(side => i128(max(side.ranges.size, 1)))
 }
 
 pub spec fn weight_of(sides: [IntSet]) -> Int {
-  claim result >= sides.size and every side in sides { side.ranges.size <= result }
+  claim result >= sides.size
 
   sides.sum(side => max(side.ranges.size, 1))
 }

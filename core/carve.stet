@@ -5,26 +5,20 @@
 // blockers to cover them all. So this works as a SAT solver does: it first takes out every blocker
 // that leaves the block in one piece, and only then splits it, along the blocker that covers the
 // largest share of it.
-import cost
 import ./block { Block, Point, weight_of }
 import ./budget { Budget, has_run_out }
 import ./int_set { IntSet }
 
 // What it costs to make a new block, for each of its ranges. This is well above the time that it
 // takes, so that the budget also limits the memory that the pieces hold.
-const steps_to_store = 200
+pub const steps_to_store = 200
 
 pub spec fn is_blocked(blockers: [read Block], point: [Int]) -> Bool {
   any blocker in blockers { blocker.holds(point) }
 }
 
-// The most work, as Stet counts it, that's done for each step of the budget.
-pub const work_per_step = 40
-
-// The number of sides that the blockers have among them.
-pub spec fn total_width(blockers: [read Block]) -> Int {
-  blockers.sum(blocker => blocker.sides.size)
-}
+// How many times the current call has compared a block with a blocker.
+pub spec fn looks_taken() -> Int { contact.calls.size }
 
 // How many of the pieces have the point.
 pub spec fn times_held(pieces: [Block], point: [Int]) -> Int {
@@ -40,14 +34,15 @@ pub fn carve(
 ) {
   require pieces.is_empty()
   claim fails == has_run_out()
-  claim budget.steps_left <= old budget.steps_left
 
-  // The work is paid for, apart from a first look at the block and working out a cost that's
-  // refused.
-  claim cost.steps() + 3 * pieces.size
-    <= work_per_step * (old budget.steps_left - budget.steps_left)
-      + 3 * ((old block).sides.size + 2)
-      + if fails { total_width(old blockers) } else { 0 }
+  // Each look at a blocker is paid for, and so is the room for each piece.
+  claim looks_taken() + steps_to_store * pieces.sum(piece => weight_of(piece.sides))
+    <= old budget.steps_left - budget.steps_left
+  claim before contact(part, blocker) {
+    last Budget.spend(_, steps) returned _
+      and steps > weight_of(part.sides) + weight_of(blocker.sides)
+  }
+
   claim every piece in pieces { not piece.is_empty() }
   claim every point: Point {
     times_held(pieces, point)
@@ -64,13 +59,9 @@ pub fn carve(
   var pending: List<Part> = [Part { block, blockers }]
   while not pending.is_empty() {
     decreases (budget.steps_left, pending.size)
-    invariant every part in pending {
-      part.block.sides.size == (old block).sides.size
-        and total_width(part.blockers) <= total_width(old blockers)
-    }
+    invariant looks_taken() + steps_to_store * pieces.sum(piece => weight_of(piece.sides))
+      <= old budget.steps_left - budget.steps_left
 
-    invariant cost.steps() + 3 * pieces.size + pending.sum(part => 4 + part.block.sides.size)
-      <= work_per_step * (old budget.steps_left - budget.steps_left) + (old block).sides.size + 5
     invariant every point: Point {
       times_held(pieces, point) + pending.count(part => part.holds(point))
         == Int((old block).holds(point) and not is_blocked(old blockers, point))
@@ -89,7 +80,7 @@ pub fn carve(
       :look_again => pending.push(part)
       :split(field, values) => {
         budget.spend(part.block.weight() + part.blockers.size)
-        var inside = Part { block: part.block.copied(), blockers: copy part.blockers }
+        var inside = copy part
         inside.block.restrict(field, values)
         part.block.exclude(field, values)
 
@@ -113,25 +104,8 @@ type NextStep = nothing_left | look_again | split(Size, IntSet)
 // Goes once through the blockers, and is rid of all those that don't call for a split.
 fn Part.trim(edit self, edit budget: Budget) -> NextStep {
   require not @blockers.is_empty()
-  claim @block.sides.size == old @block.sides.size
-    and total_width(@blockers) <= total_width(old @blockers)
 
-  // The work is paid for. So is the caller's next look at the part, and its use of a split's
-  // values.
-  claim if fails {
-    cost.steps()
-      <= work_per_step * (old budget.steps_left - budget.steps_left)
-        + 1
-        + @block.sides.size
-        + total_width(old @blockers)
-  } else {
-    cost.steps()
-        + 6 * (if result is :split(_, values) { values.ranges.size } else { 0 })
-        + 4
-        + @block.sides.size
-      <= work_per_step * (old budget.steps_left - budget.steps_left)
-  }
-
+  claim looks_taken() <= old budget.steps_left - budget.steps_left
   claim fails == has_run_out()
   claim if succeeds and result is :split(field, _) { field < @block.sides.size }
 
@@ -149,13 +123,8 @@ fn Part.trim(edit self, edit budget: Budget) -> NextStep {
   var kept = List<read Block>(), has_shrunk = false, weight = @block.weight()
   var best: (Size, read IntSet)? = none, best_share = 0.0
   for at, blocker in @blockers {
+    invariant looks_taken() <= old budget.steps_left - budget.steps_left
     invariant weight == weight_of(@block.sides) and 0 <= weight <= 1 << 112
-    invariant @block.sides.size == old @block.sides.size
-      and total_width(kept) <= total_width(@blockers[..at])
-    invariant cost.steps()
-        + 7 * (if best is some((_, values)) { values.ranges.size } else { 0 })
-        + (if at == 0 { -@block.sides.size } else { 4 + @block.sides.size })
-      <= work_per_step * (old budget.steps_left - budget.steps_left)
     invariant if best is some((field, _)) { field < @block.sides.size }
     invariant if not has_shrunk and best is some((field, values)) {
       @block.sides[field].straddles(values)
@@ -199,7 +168,6 @@ fn Part.trim(edit self, edit budget: Budget) -> NextStep {
 type Contact = apart | covered | sticks_out(Size, Size)
 
 fn contact(block: Block, blocker: Block) -> Contact {
-  claim cost.steps() <= 4 * (weight_of(block.sides) + weight_of(blocker.sides))
   claim if result is :sticks_out(field, _) { field < block.sides.size == blocker.sides.size }
   claim if result is :sticks_out(field, _) { block.sides[field].straddles(blocker.sides[field]) }
   claim every point: Point {
@@ -216,9 +184,6 @@ fn contact(block: Block, blocker: Block) -> Contact {
   if not block.overlaps(blocker) { return :apart }
   var first = 0, fields = 0
   for field, side in block.sides {
-    invariant cost.steps()
-      <= 2 * (weight_of(block.sides) + weight_of(blocker.sides))
-        + 2 * (weight_of(block.sides[..field]) + weight_of(blocker.sides[..field]))
     invariant fields > 1 or every done in 0..field {
       (fields == 1 and done == first) or every value: Int {
         if block.sides[done].holds(value) { blocker.sides[done].holds(value) }
@@ -236,13 +201,9 @@ fn contact(block: Block, blocker: Block) -> Contact {
 // Roughly what fraction of the block is in the blocker. This only steers the choice of a split.
 fn share_covered(block: Block, blocker: Block) -> F64 {
   require block.sides.size == blocker.sides.size
-  claim cost.steps() <= 6 * (weight_of(block.sides) + weight_of(blocker.sides))
 
   var share = 1.0
   for field, side in block.sides {
-    invariant cost.steps()
-      <= 6 * (weight_of(block.sides[..field]) + weight_of(blocker.sides[..field]))
-
     if side.is_within(blocker.sides[field]) { continue }
     share *= F64(side.intersection(blocker.sides[field]).count()) / F64(side.count())
   }

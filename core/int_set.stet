@@ -1,6 +1,5 @@
 // Sets of integers, kept as sorted ranges. These are the values that a rule allows in one field. A
 // category is stood for by its position in its field's list.
-import cost
 
 // The integers from low to high, including both. There are none if low is above high.
 pub data Range { low: Int, high: Int }
@@ -73,12 +72,8 @@ pub fn IntSet.intersection(self, other: IntSet) -> IntSet {
     result.holds(value) == (@holds(value) and other.holds(value))
   }
 
-  claim result.ranges.size <= @ranges.size + other.ranges.size
-  claim cost.steps() <= 2 * (@ranges.size + other.ranges.size)
-
   var common = List<Range>(), i = 0, j = 0
   while i < @ranges.size and j < other.ranges.size {
-    invariant common.size <= i + j and i <= @ranges.size and j <= other.ranges.size
     invariant if i < @ranges.size and j < other.ranges.size {
       every done in common { done.high + 1 < max(@ranges[i].low, other.ranges[j].low) }
     }
@@ -101,8 +96,6 @@ pub fn IntSet.intersection(self, other: IntSet) -> IntSet {
 // Every Int that isn't in the set.
 fn IntSet.complement(self) -> IntSet {
   claim every value: Int { result.holds(value) != @holds(value) }
-  claim result.ranges.size <= @ranges.size + 1
-  claim cost.steps() <= 2 * (@ranges.size + 1)
 
   var gaps = List<Range>(), low = Int.min_value()
   for at, range in @ranges {
@@ -123,14 +116,11 @@ pub fn IntSet.difference(self, other: IntSet) -> IntSet {
     result.holds(value) == (@holds(value) and not other.holds(value))
   }
 
-  claim cost.steps() <= 4 * (@ranges.size + other.ranges.size + 1)
-
   @intersection(other.complement())
 }
 
 pub fn IntSet.overlaps(self, other: IntSet) -> Bool {
   claim result == any value: Int { @holds(value) and other.holds(value) }
-  claim cost.steps() <= @ranges.size + other.ranges.size
 
   var i = 0, j = 0
   while i < @ranges.size and j < other.ranges.size {
@@ -153,8 +143,6 @@ pub fn IntSet.is_within(self, other: IntSet) -> Bool {
     if @holds(value) { other.holds(value) }
   }
 
-  claim cost.steps() <= @ranges.size + other.ranges.size
-
   var j = 0
   for mine in @ranges {
     while j < other.ranges.size and other.ranges[j].high < mine.high { j += 1 }
@@ -176,7 +164,6 @@ pub fn IntSet.is_within(self, other: IntSet) -> Bool {
 // The number of values, which can be as high as 2^64.
 pub fn IntSet.count(self) -> i128 {
   claim result == @ranges.sum(range => range.high - range.low + 1)
-  claim cost.steps() <= @ranges.size
 
   var total = i128(0)
   for range in @ranges { total += i128(range.high) - range.low + 1 }

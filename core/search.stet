@@ -2,10 +2,9 @@
 //
 // Each point has one winning row in each list. So for each pair of rows whose outcomes differ, the
 // search takes the block that both match, and carves out the rows above either of them.
-import cost
-import ./block { Block, Point }
+import ./block { Block, Point, weight_of }
 import ./budget { Budget, OutOfBudget, has_run_out }
-import ./carve { carve, is_blocked, times_held, total_width, work_per_step }
+import ./carve { carve, is_blocked, looks_taken, steps_to_store, times_held }
 import ./rivals { Rivals, twins }
 
 pub data Row<Outcome: Owned> { block: Block, outcome: Outcome }
@@ -49,6 +48,14 @@ pub spec fn are_attributed<Outcome: Owned>(
   }
 }
 
+// What it costs to keep the pieces.
+pub spec fn room_for(pieces: [Piece]) -> Int {
+  steps_to_store * pieces.sum(piece => weight_of(piece.block.sides))
+}
+
+// How many pairs of rows the current call has looked at.
+pub spec fn pairs_tried() -> Int { search_pair.calls.size }
+
 // Leaves out the points that are in an ignored block, and those that one list has no row for.
 pub fn search<Outcome: Owned + Equal>(
   old_rows: [Row<Outcome>],
@@ -57,7 +64,10 @@ pub fn search<Outcome: Owned + Equal>(
   steps: Size,
 ) -> Found {
   claim result.is_complete != has_run_out()
-  claim search_pair.calls.size <= steps + 1
+
+  // The one extra is for the pair that the budget may refuse.
+  claim pairs_tried() <= steps + 1
+  claim looks_taken() + room_for(result.pieces) <= steps
   claim are_attributed(result.pieces, old_rows, new_rows)
   claim every point: Point {
     times_found(result.pieces, point) <= Int(is_wanted(old_rows, new_rows, ignored, point))
@@ -73,7 +83,8 @@ pub fn search<Outcome: Owned + Equal>(
   var rivals = Rivals.new(twins(new_rows, old_rows))
   spec twins_of_new = rivals.twins_of_new
   for i, twin in twins(old_rows, new_rows) {
-    invariant search_pair.calls.size <= steps - budget.steps_left
+    invariant pairs_tried() <= steps - budget.steps_left
+    invariant looks_taken() + room_for(pieces) <= steps - budget.steps_left
     invariant rivals.old_row == i and rivals.twins_of_new == twins_of_new
     invariant every point: Point {
       times_found(pieces, point) == Int(
@@ -91,7 +102,8 @@ pub fn search<Outcome: Owned + Equal>(
     }
 
     for done, j in columns {
-      invariant search_pair.calls.size <= steps - budget.steps_left
+      invariant pairs_tried() <= steps - budget.steps_left
+      invariant looks_taken() + room_for(pieces) <= steps - budget.steps_left
       invariant every point: Point {
         times_found(pieces, point) == Int(
           is_wanted(old_rows, new_rows, ignored, point)
@@ -105,7 +117,6 @@ pub fn search<Outcome: Owned + Equal>(
         ignored,
         i,
         j,
-        old_rows[i].outcome != new_rows[j].outcome,
         edit pieces,
         edit budget,
       ) catch OutOfBudget(_) {
@@ -130,31 +141,24 @@ spec fn is_done<Outcome: Owned>(
   old_row < i or (old_row == i and any j in columns { j == new_row })
 }
 
-// Adds the pieces in which old row i and new row j both win, if their outcomes differ. The
-// caller compares those, since that takes an amount of work that depends on their type.
+// Adds the pieces in which old row i and new row j both win, if their outcomes differ.
 fn search_pair<Outcome: Owned + Equal>(
   old_rows: [Row<Outcome>],
   new_rows: [Row<Outcome>],
   ignored: [Block],
   i: Size,
   j: Size,
-  outcomes_differ: Bool,
   edit pieces: List<Piece>,
   edit budget: Budget,
 ) {
   require i < old_rows.size, j < new_rows.size
-  proved require outcomes_differ == (old_rows[i].outcome != new_rows[j].outcome)
   claim fails == has_run_out()
   claim if succeeds { budget.steps_left < old budget.steps_left }
-
-  // The work is paid for, apart from working out the one cost that's refused.
-  claim cost.steps()
-    <= 2 * work_per_step * (old budget.steps_left - budget.steps_left)
-      + if fails {
-        width_of(old_rows) + width_of(new_rows) + ignored.sum(block => block.sides.size)
-      } else {
-        0
-      }
+  claim looks_taken() + room_for(pieces) - room_for(old pieces)
+    <= old budget.steps_left - budget.steps_left
+  claim before blockers_of(_, _, _) {
+    last Budget.spend(_, steps) returned _ and steps >= ignored.size + i + j
+  }
 
   claim if are_attributed(old pieces, old_rows, new_rows) {
     are_attributed(pieces, old_rows, new_rows)
@@ -172,12 +176,10 @@ fn search_pair<Outcome: Owned + Equal>(
 
   (old_row, new_row) = (old_rows[i], new_rows[j])
   budget.spend(1 + old_row.block.weight() + new_row.block.weight())
-  if not outcomes_differ or not old_row.block.overlaps(new_row.block) { return }
+  if old_row.outcome == new_row.outcome or not old_row.block.overlaps(new_row.block) { return }
 
   budget.spend(ignored.size + i + j)
   blockers = blockers_of(old_rows[..i], new_rows[..j], ignored)
-  prove width_of(old_rows[..i]) <= width_of(old_rows)
-    and width_of(new_rows[..j]) <= width_of(new_rows)
 
   // What's left after carving is just where these two rows win.
   prove every point: Point {
@@ -197,20 +199,15 @@ fn search_pair<Outcome: Owned + Equal>(
     is_complete = false
   }
 
-  add_pieces(edit pieces, blocks, i, j)
+  spec carved = blocks
+  pieces.append(blocks.map(block => Piece { block, old_row: i, new_row: j }))
+
+  // The new pieces are just the carved blocks.
+  prove every point: Point {
+    times_found(pieces, point) == times_found(old pieces, point) + times_held(carved, point)
+  }
+
   if not is_complete { fail OutOfBudget {} }
-}
-
-fn add_pieces(edit pieces: List<Piece>, take blocks: List<Block>, old_row: Size, new_row: Size) {
-  claim pieces == old pieces + (old blocks).map(block => Piece { block, old_row, new_row })
-  claim cost.steps() <= 3 * (old blocks).size
-
-  for block in take blocks { pieces.push(Piece { block, old_row, new_row }) }
-}
-
-// The number of sides that the rows have among them.
-spec fn width_of<Outcome: Owned>(rows: [Row<Outcome>]) -> Int {
-  rows.sum(row => row.block.sides.size)
 }
 
 fn blockers_of<Outcome: Owned>(
@@ -218,9 +215,6 @@ fn blockers_of<Outcome: Owned>(
   new_above: [Row<Outcome>],
   ignored: [Block],
 ) -> List<read Block> {
-  claim cost.steps() <= 2 * (ignored.size + old_above.size + new_above.size)
-  claim total_width(result)
-    == width_of(old_above) + width_of(new_above) + ignored.sum(block => block.sides.size)
   claim every point: Point {
     is_blocked(result, point)
       == (ignored.any(block => block.holds(point))

@@ -100,6 +100,8 @@ fn IntSet.complement(self) -> IntSet {
   var gaps = List<Range>(), low = Int.min_value()
   for at, range in @ranges {
     invariant low == if at == 0 { Int.min_value() } else { @ranges[at - 1].high + 1 }
+
+    // The gaps so far are all the missing values below `low`.
     invariant every value: Int { covered(gaps, value) == (value < low and not @holds(value)) }
 
     if low < range.low { gaps.push(Range { low, high: range.low - 1 }) }

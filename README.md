@@ -84,7 +84,7 @@ These times are from bench/main.stet, on made-up price tables with five fields a
 
 **The budget:**
 - A report is incomplete, or a check undecided, exactly when the search asked for more steps than were left of your budget. It asks for none after that.
-- The search tries at most `budget + 1` pairs of rules, and makes at most `budget` comparisons of a block of inputs with a rule or an intended region that may hide it. Before each of those it pays a step for every range in the two.
+- The search tries at most `budget + 1` pairs of rules, and makes at most `budget` comparisons of a block of inputs with a rule or an intended region that may hide it. Before each such comparison, it pays a step for every range in the two.
 - The regions that it finds have at most one range for every 200 steps of the budget.
 - The search doesn't go in circles. Each pass over a block of inputs finishes with it, drops one of the rules that it has to look at, or finds a cut that leaves inputs on both sides.
 
@@ -93,7 +93,7 @@ These times are from bench/main.stet, on made-up price tables with five fields a
 ### Where the proofs stop
 - They're checked for outcomes that are Ints, Texts and a sample variant (proved.stet). That an edit never escapes its own report is checked for Ints. meaning.stet and census.stet define their terms.
 - They don't say how many steps a comparison needs, so they don't promise that any given budget is enough.
-- The limits on work count those operations, and aren't limits on time or memory. That each operation takes time in proportion to its ranges has only been timed, by bench/main.stet. The budget doesn't cover reading the rules, choosing the pairs, the size of an outcome, or writing out the regions.
+- The limits on work count those operations, and aren't limits on time or memory. That each operation takes time in proportion to its ranges isn't proved, and bench/main.stet only times whole calls. The budget doesn't cover reading the rules, choosing the pairs, the size of an outcome, or writing out the regions.
 - They don't cover running out of memory, or what happens inside your outcome's `==`.
 - A few indexes are still checked at run time, though they're proved never to fail. Stet doesn't carry those proofs over to an importer, so a program that says `must not panic` itself can't call `compare` or `check_edit`. One that says `must only panic explicitly` or `must terminate` can.
 

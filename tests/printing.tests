@@ -1,5 +1,6 @@
 // What a person reads has to say which inputs are meant, whatever the names are.
-import rulediff { Condition, Rule, Schema, category_field, compare, one_of }
+import json
+import rulediff { Condition, Rule, Schema, category_field, compare, none_of, one_of }
 
 // Prints the region that changes when a list loses its only rule.
 fn printed_region(schema: Schema, when: List<Condition>) -> Text {
@@ -30,4 +31,78 @@ test refusal {
   one_of("day", ["sunday "]) => `day has no category named "sunday "`
   one_of("day", [""])        => `day has no category named ""`
   one_of("day ", ["sunday"]) => `there's no field named "day "`
+}
+
+// Names are drawn from the pieces that a printed condition is made of, and from any text.
+const marks: List<Text> = ["a", " ", ",", ", ", "[", "]", `"`, `\`, " in [", " not", " and ", "\n"]
+
+type Piece = mark(u8) | text(Text)
+type Name = List<Piece> where it.size <= 3
+
+fn spelled(name: Name) -> Text {
+  name
+    .map(piece => match piece {
+      :mark(at) => marks[Int(at) % marks.size]
+      :text(text) => text
+    })
+    .join("")
+}
+
+// Reads a printed condition as a person would.
+type Reader { rest: Str }
+
+fn Reader.skip(edit self, expected: Str) -> Bool {
+  @rest = @rest.strip_prefix(expected) else return false
+  true
+}
+
+// A name is in quotes, or else it runs up to the first thing that can follow it.
+fn Reader.name(edit self, followers: [Str]) -> Text {
+  var size = 0
+  if @rest.starts_with(`"`) {
+    size = 1
+    while @rest[size] != '"' {
+      size += if @rest[size] == '\\' { 2 } else { 1 }
+    }
+
+    quoted = @rest[..=size]
+    @rest = @rest[size + 1..]
+    return json.decode<Text>(quoted)
+  }
+
+  while not followers.any(each => @rest.bytes[size..].starts_with(each)) { size += 1 }
+  bare = @rest[..size]
+  @rest = @rest[size..]
+  bare
+}
+
+fn Reader.condition(edit self) -> Condition {
+  field = @name([" in [", " not in ["])
+  is_negated = @skip(" not")
+  expect @skip(" in [")
+  var names = List<Text>()
+  while not @skip("]") {
+    if not names.is_empty() { expect @skip(", ") }
+    names.push(@name([",", "]"]))
+  }
+
+  if is_negated { none_of(field, names) } else { one_of(field, names) }
+}
+
+test "a printed condition is one line, which reads back as itself" (
+  field: Name,
+  names: List<Name>,
+  is_negated: Bool,
+) {
+  categories = names.map(spelled)
+  condition = if is_negated {
+    none_of(spelled(field), categories)
+  } else {
+    one_of(spelled(field), categories)
+  }
+
+  printed = "{condition}"
+  var reader = Reader { rest: printed }
+  expect reader.condition() == condition and reader.rest.is_empty()
+  expect not printed.has('\n')
 }

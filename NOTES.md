@@ -28,6 +28,8 @@
 - A schema is refused if two fields have the same name, or if a field has no values. A category
   that's listed twice counts once. A schema with no fields has one input.
 - Names of fields and categories are compared exactly. Rules' names needn't be unique.
+- In a printed region, condition or error, a name is quoted as in JSON if it's empty, or has a space,
+  a comma, a square bracket, a double quote or a control character.
 - An outcome that isn't equal to itself, such as a NaN, always counts as changed.
 - Changes are in the order of their old rule and then their new rule, with "no match" last.
 - One pair of rules may have several regions, and not always the fewest possible.

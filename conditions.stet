@@ -7,12 +7,22 @@ pub type Test = in_ranges(List<Range>) | one_of(List<Text>) | none_of(List<Text>
 
 Condition is Shown {
   fn text(self) -> Text {
+    field = name_text(@field)
     match @test {
-      :in_ranges(ranges) => "{@field} in [{ranges.map(range_text).join(", ")}]"
-      :one_of(names) => "{@field} in [{names.join(", ")}]"
-      :none_of(names) => "{@field} not in [{names.join(", ")}]"
+      :in_ranges(ranges) => "{field} in [{ranges.map(range_text).join(", ")}]"
+      :one_of(names) => "{field} in [{names.map(name => name_text(name)).join(", ")}]"
+      :none_of(names) => "{field} not in [{names.map(name => name_text(name)).join(", ")}]"
     }
   }
+}
+
+// Quotes a name unless it's one word, so that a reader can see where it starts and ends.
+fn name_text(name: Str) -> Text {
+  if name.is_empty() or name.chars.any(breaks_word) { json.quote(name) } else { name }
+}
+
+fn breaks_word(c: Char) -> Bool {
+  c.is_space() or c.is_unsafe_to_print() or c is ',' | '[' | ']' | '"'
 }
 
 fn range_text(range: Range) -> Text {
@@ -122,12 +132,13 @@ pub data BadCondition { field: Text, problem: Problem }
 
 BadCondition is Shown {
   fn text(self) -> Text {
+    field = name_text(@field)
     match @problem {
-      :unknown_field => "there's no field named {@field}"
-      :unknown_category(name) => "{@field} has no category named {name}"
-      :wrong_kind => "the test of {@field} is for the other kind of field"
+      :unknown_field => "there's no field named {field}"
+      :unknown_category(name) => "{field} has no category named {name_text(name)}"
+      :wrong_kind => "the test of {field} is for the other kind of field"
       :backwards_range(range) =>
-        "the range of {@field} from {range.low} to {range.high} is backwards"
+        "the range of {field} from {range.low} to {range.high} is backwards"
     }
   }
 }

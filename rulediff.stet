@@ -19,6 +19,7 @@ must terminate
 part schema, conditions, region, report, meaning, census
 
 import big { Nat }
+import json
 import ./core/block { Block, Point }
 import ./core/budget { Budget, has_run_out }
 import ./core/carve { looks_taken }

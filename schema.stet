@@ -58,8 +58,8 @@ pub type SchemaError = repeated_field(Text) | field_has_no_values(Text)
 SchemaError is Shown {
   fn text(self) -> Text {
     match self {
-      :repeated_field(name) => "two fields are named {name}"
-      :field_has_no_values(name) => "the field {name} has no possible values"
+      :repeated_field(name) => "two fields are named {name_text(name)}"
+      :field_has_no_values(name) => "the field {name_text(name)} has no possible values"
     }
   }
 }

@@ -65,3 +65,14 @@ test "cutting one rule into eight is seen to change nothing, without cutting up 
   expect compare(schema, above + [whole], above + eighths, budget: 5_000_000) is :complete(found)
     and found.changes.is_empty()
 }
+
+test "changing the default of a long table takes steps in proportion to its length" {
+  schema = Schema.new([integer_field("address", 0, 9_999)])
+  routes = List.filled_by(5_000, n => Rule { when: [between("address", 2 * n, 2 * n)], outcome: n })
+  (before, after) = (routes + [Rule { outcome: -1 }], routes + [Rule { outcome: -2 }])
+
+  // The one region has as many ranges as there are routes, and each takes 200 steps to keep.
+  :complete(found) =
+    compare(schema, before, after, budget: 300 * routes.size) else panic("it took too many steps")
+  expect found.changes.size == 1 and "{found.count}" == "5000"
+}

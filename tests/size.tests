@@ -1,6 +1,6 @@
 // How the work grows. A budget counts steps, so these don't depend on the machine's speed.
 import random
-import rulediff { Rule, Schema, at_least, at_most, between, compare, integer_field }
+import rulediff { Rule, Schema, at_least, at_most, between, check_edit, compare, integer_field }
 
 test "a small edit of a long list takes steps in proportion to its length" {
   schema = Schema.new([integer_field("x", 0, 9_999), integer_field("y", 0, 9_999)])
@@ -75,4 +75,33 @@ test "changing the default of a long table takes steps in proportion to its leng
   :complete(found) =
     compare(schema, before, after, budget: 300 * routes.size) else panic("it took too many steps")
   expect found.changes.size == 1 and "{found.count}" == "5000"
+}
+
+type Length = Int where 1_000 <= it <= 2_000
+type Width = Int where 1 <= it <= 1_000_000
+
+// Narrow ranges, which may overlap, and then a few that are as wide as asked.
+fn drawn_routes(seed: u32, length: Length, widths: [Width]) -> List<Rule<Int>> {
+  var rng = random.new(seed)
+  (List.filled(length, Width(10)) + widths).map(width => {
+    low = rng.below(1_000_001 - width)
+    Rule<Int> { when: [between("address", low, low + width - 1)], outcome: rng.below(16) }
+  })
+}
+
+test "on one field, a rule's new outcome takes steps in proportion to the list, whichever rule it is" (
+  seed: u32,
+  length: Length,
+  widths: [Width; 3],
+  from_end: u8,
+) {
+  schema = Schema.new([integer_field("address", 0, 999_999)])
+  before = drawn_routes(seed, length, widths) + [Rule { outcome: 0 }]
+  edited = before.size - 1 - from_end % 5
+  var after = copy before
+  after[edited].outcome = -1
+
+  budget = 300 * before.size
+  expect compare(schema, before, after, budget) is :complete(_)
+  expect check_edit(schema, before, after, [before[edited].when], budget) is :confined
 }

@@ -7,11 +7,15 @@
 // largest share of it.
 import ./block { Block, Point, weight_of }
 import ./budget { Budget, has_run_out }
-import ./int_set { IntSet }
+import ./int_set { IntSet, Range, covered }
 
 // What it costs to make a new block, for each of its ranges. This is well above the time that it
 // takes, so that the budget also limits the memory that the pieces hold.
 pub const steps_to_store = 200
+
+// A cut that would grow a side past this many ranges waits for the end of the pass. Each look costs
+// a step for every range, so a long list of blockers would otherwise take the square of its length.
+const few_ranges = 32
 
 pub spec fn is_blocked(blockers: [read Block], point: [Int]) -> Bool {
   any blocker in blockers { blocker.holds(point) }
@@ -99,6 +103,13 @@ spec fn Part.holds(self, point: [Int]) -> Bool {
   @block.holds(point) and not is_blocked(@blockers, point)
 }
 
+// Values that have yet to be dropped from a block, by their field.
+type Holes = Map<Size, List<Range>>
+
+spec fn is_in_hole(holes: Holes, point: [Int]) -> Bool {
+  any field, value in point { holes.get(field) is some(ranges) and covered(ranges, value) }
+}
+
 type NextStep = nothing_left | look_again | split(Size, IntSet)
 
 // Goes once through the blockers, and is rid of all those that don't call for a split.
@@ -122,6 +133,7 @@ fn Part.trim(edit self, edit budget: Budget) -> NextStep {
 
   var kept = List<read Block>(), has_shrunk = false, weight = @block.weight()
   var best: (Size, read IntSet)? = none, best_share = 0.0
+  var holes = Holes()
   for at, blocker in @blockers {
     invariant looks_taken() <= old budget.steps_left - budget.steps_left
     invariant weight == weight_of(@block.sides) and 0 <= weight <= 1 << 112
@@ -130,9 +142,10 @@ fn Part.trim(edit self, edit budget: Budget) -> NextStep {
       @block.sides[field].straddles(values)
     }
 
+    invariant every field, _ in holes { has_shrunk and field < @block.sides.size }
     invariant kept.size + Int(has_shrunk) <= at and (best is not none or kept.is_empty())
     invariant every point: Point {
-      (@block.holds(point) and not is_blocked(kept, point))
+      (@block.holds(point) and not is_in_hole(holes, point) and not is_blocked(kept, point))
         == ((old @block).holds(point) and not is_blocked(@blockers[..at], point))
     }
 
@@ -141,8 +154,15 @@ fn Part.trim(edit self, edit budget: Budget) -> NextStep {
       :apart => {}
       :covered => return :nothing_left
       :sticks_out(field, 1) => {
-        @block.exclude(field, blocker.sides[field])
-        (has_shrunk, weight) = (true, @block.weight())
+        rest = @block.sides[field].difference(blocker.sides[field])
+        if rest.ranges.size <= max(@block.sides[field].ranges.size, few_ranges) {
+          @block.sides[field] = rest
+          weight = @block.weight()
+        } else {
+          holes.get_or_insert(field, []).extend(blocker.sides[field].ranges)
+        }
+
+        has_shrunk = true
       }
       :sticks_out(field, _) => {
         share = share_covered(@block, blocker)
@@ -156,11 +176,32 @@ fn Part.trim(edit self, edit budget: Budget) -> NextStep {
   }
 
   @blockers = kept
+  cut_out(edit @block, holes)
 
   // A blocker that was kept may not touch the smaller block, and a split along it would be wasted.
   if has_shrunk { return :look_again }
   (field, values) = best else return :look_again
   :split(field, values)
+}
+
+fn cut_out(edit block: Block, holes: Holes) {
+  proved require every field, _ in holes { field < block.sides.size }
+  claim block.sides.size == old block.sides.size
+  claim if holes.is_empty() { block == old block }
+  claim every point: Point {
+    block.holds(point) == ((old block).holds(point) and not is_in_hole(holes, point))
+  }
+
+  for field, ranges in holes {
+    invariant every point: Point {
+      block.holds(point)
+        == ((old block).holds(point) and not any at, value in point {
+          not _rest.has(at) and holes.get(at) is some(done) and covered(done, value)
+        })
+    }
+
+    block.exclude(field, IntSet.of(ranges))
+  }
 }
 
 // `sticks_out` has the first field in which the block goes beyond the blocker, and the number of

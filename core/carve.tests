@@ -40,3 +40,14 @@ test "a cost too large for an Int is refused like any other" {
   expect budget.spend(i128(1) << 100) fails OutOfBudget {}
   expect budget.steps_left == 1_000
 }
+
+fn line_block(ranges: [Range]) -> Block { Block { sides: [IntSet.of(ranges)] } }
+
+test "a cut that leaves fewer ranges makes the looks after it cheaper" {
+  evens = line_block(List.filled_by(1_000, n => Range { low: 2 * n, high: 2 * n }))
+  all_but_first = line_block([Range { low: 1, high: 2_000 }])
+  var blockers = List<read Block>(), pieces = List<Block>(), budget = Budget.new(10_000)
+  for _ in 0..1_000 { blockers.push(all_but_first) }
+  carve(evens, blockers, edit pieces, edit budget)
+  expect pieces == [line_block([Range { low: 0, high: 0 }])]
+}

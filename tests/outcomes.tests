@@ -1,0 +1,26 @@
+// The budget can't see what an outcome's `==` costs, so the search mustn't call it for nothing.
+import rulediff { Rule, Schema, between, compare, integer_field }
+
+// An outcome that knows which inputs its rule matches, and objects to a needless comparison.
+type Watchful { low: Int, high: Int }
+
+Watchful is Equal {
+  fn equals(self, other: Watchful) -> Bool {
+    if @high < other.low or other.high < @low { panic("these rules have no input in common") }
+    true
+  }
+}
+
+fn rules_of(spans: [(Int, Int)]) -> List<Rule<Watchful>> {
+  spans.map(((low, high)) => Rule {
+    when: [between("x", low, high)],
+    outcome: Watchful { low, high },
+  })
+}
+
+fn schema() -> Schema { Schema.new([integer_field("x", 0, 9)]) }
+
+test "cutting each rule in two doesn't compare every outcome with every other" {
+  (before, after) = (rules_of([(0, 1), (2, 3)]), rules_of([(0, 0), (1, 1), (2, 2), (3, 3)]))
+  expect compare(schema(), before, after) is :complete(found) and found.changes.is_empty()
+}

@@ -36,5 +36,6 @@
 - An example has the lowest integer and the earliest category of its region in each field.
 - An empty list of intended regions allows no change. An intended region with no conditions allows all.
 - The budget counts steps and not time, so the same call always gives the same report. It covers the
-  search, and not reading the rules before it, or writing out the regions that it found. Comparing
-  two outcomes is charged the same whatever their size, so large outcomes make a step take longer.
+  search, and not reading the rules before it, or writing out the regions that it found. Two
+  outcomes are only compared if their rules share an input. That's charged the same whatever their
+  size, so large outcomes make a step take longer.

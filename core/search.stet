@@ -176,7 +176,9 @@ fn search_pair<Outcome: Owned + Equal>(
 
   (old_row, new_row) = (old_rows[i], new_rows[j])
   budget.spend(1 + old_row.block.weight() + new_row.block.weight())
-  if old_row.outcome == new_row.outcome or not old_row.block.overlaps(new_row.block) { return }
+
+  // The outcomes come second, since they may be large, and their size isn't paid for.
+  if not old_row.block.overlaps(new_row.block) or old_row.outcome == new_row.outcome { return }
 
   budget.spend(ignored.size + i + j)
   blockers = blockers_of(old_rows[..i], new_rows[..j], ignored)

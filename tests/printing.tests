@@ -1,17 +1,18 @@
 // What a person reads has to say which inputs are meant, whatever the names are.
 import json
-import rulediff { Condition, Rule, Schema, category_field, compare, none_of, one_of }
+import rulediff { Condition, Region, Rule, Schema, category_field, compare, none_of, one_of }
 
-// Prints the region that changes when a list loses its only rule.
-fn printed_region(schema: Schema, when: List<Condition>) -> Text {
+// The region that changes when a list loses its only rule.
+fn changed_region(schema: Schema, when: List<Condition>) -> Region {
   :complete(found) = compare(schema, [Rule { when, outcome: 1 }], []) else panic("it's ample")
   [change] = found.changes else panic("there should be one change")
-  "{change.region}"
+  change.region
 }
 
 fn printed_countries(names: List<Text>) -> Text {
   countries: List<Text> = ["Korea, Republic of", "Korea", "Republic of", "", "Perú"]
-  printed_region(Schema.new([category_field("country", countries)]), [one_of("country", names)])
+  schema = Schema.new([category_field("country", countries)])
+  "{changed_region(schema, [one_of("country", names)])}"
 }
 
 test printed_countries {
@@ -105,4 +106,13 @@ test "a printed condition is one line, which reads back as itself" (
   var reader = Reader { rest: printed }
   expect reader.condition() == condition and reader.rest.is_empty()
   expect not printed.has('\n')
+}
+
+// Going through all the postcodes for each region would take 10^10 steps here, and the test would
+// run out of time.
+test "printing a region doesn't go through all of its field's categories" {
+  postcodes = List.filled_by(100_000, n => "p{n}")
+  schema = Schema.new([category_field("postcode", postcodes)])
+  region = changed_region(schema, [one_of("postcode", ["p7"])])
+  for _ in 0..100_000 { expect "{region}" == "postcode in [p7]" }
 }

@@ -1,6 +1,8 @@
 // What a person reads has to say which inputs are meant, whatever the names are.
 import json
-import rulediff { Condition, Region, Rule, Schema, category_field, compare, none_of, one_of }
+import rulediff {
+  Condition, Input, Region, Rule, Schema, Value, category_field, compare, none_of, one_of,
+}
 
 // The region that changes when a list loses its only rule.
 fn changed_region(schema: Schema, when: List<Condition>) -> Region {
@@ -115,4 +117,19 @@ test "printing a region doesn't go through all of its field's categories" {
   schema = Schema.new([category_field("postcode", postcodes)])
   region = changed_region(schema, [one_of("postcode", ["p7"])])
   for _ in 0..100_000 { expect "{region}" == "postcode in [p7]" }
+}
+
+test "nothing that's asked of a region goes through all of its field's categories" {
+  postcodes = List.filled_by(100_000, n => "p{n}")
+  schema = Schema.new([category_field("postcode", postcodes)])
+  few: List<Text> = ["p0", "p500", "p501", "p99999"]
+  (condition, example, count) =
+    each((one_of("postcode", few), "p0", "4"), (none_of("postcode", few), "p1", "99996"))
+  (region, same) = (changed_region(schema, [condition]), changed_region(schema, [condition]))
+  input: Input = Map.of_pairs([("postcode", Value.category(example))])
+  for _ in 0..50_000 {
+    expect region.conditions() == [condition] and "{region}" == "{condition}"
+    expect region.example() == input and region.has(input) and "{region.count()}" == count
+    expect region == same
+  }
 }

@@ -2,13 +2,14 @@
 part of rulediff
 
 // A set of possible inputs that a list of conditions describes. It's never empty.
-pub type Region { schema: Schema, block: Block }
+pub type Region { block: Block, schema: Schema }
   claim @block.sides.size == @schema.axes.size and not @block.is_empty()
   claim every point: Point {
     if @block.holds(point) { @schema.everything().holds(point) }
   }
 
-// Two regions are equal if they have the same inputs, and their schemas were declared alike.
+// Two regions are equal if they have the same inputs, and their schemas were declared alike. The
+// block is the first field so that `==` can tell regions apart without going through the schema.
 pub Region is Equal
 
 // Whether the region is a set of this schema's inputs.
@@ -83,17 +84,35 @@ fn Axis.test_for(self, codes: IntSet) -> Test {
   }
 
   if @field.domain is :integers(_) { return :in_ranges(codes.ranges) }
-  var inside = List<Text>(), outside = List<Text>()
-  for code, name in @names {
-    invariant every at, each in @names {
-      inside.has(each) == (at < code and codes.holds(at))
-        and outside.has(each) == (at < code and not codes.holds(at))
-    }
+  (inside, outside) = (@codes.intersection(codes), @codes.difference(codes))
+  if inside.count() <= outside.count() {
+    :one_of(@names_of(inside))
+  } else {
+    :none_of(@names_of(outside))
+  }
+}
 
-    if codes.has(code) { inside.push(name) } else { outside.push(name) }
+fn Axis.names_of(self, codes: IntSet) -> List<Text> {
+  proved require every code: Int {
+    if codes.holds(code) { 0 <= code < @names.size }
   }
 
-  if inside.size <= outside.size { :one_of(inside) } else { :none_of(outside) }
+  claim every name: Text {
+    result.has(name) == (@positions.get(name) is some(code) and codes.holds(code))
+  }
+
+  var names = List<Text>()
+  for done, range in codes.ranges {
+    invariant every name: Text {
+      names.has(name)
+        == (@positions.get(name) is some(code) and int_set.covered(codes.ranges[..done], code))
+    }
+
+    prove codes.holds(range.low) and codes.holds(range.high)
+    names.extend(@names[range.low..=range.high])
+  }
+
+  names
 }
 
 Region is Shown {

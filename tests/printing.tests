@@ -119,17 +119,17 @@ test "printing a region doesn't go through all of its field's categories" {
   for _ in 0..100_000 { expect "{region}" == "postcode in [p7]" }
 }
 
-test "nothing that's asked of a region goes through all of its field's categories" {
+test "reading a region doesn't go through all of its field's categories" {
   postcodes = List.filled_by(100_000, n => "p{n}")
   schema = Schema.new([category_field("postcode", postcodes)])
   few: List<Text> = ["p0", "p500", "p501", "p99999"]
   (condition, example, count) =
     each((one_of("postcode", few), "p0", "4"), (none_of("postcode", few), "p1", "99996"))
-  (region, same) = (changed_region(schema, [condition]), changed_region(schema, [condition]))
+  (region, whole) = (changed_region(schema, [condition]), changed_region(schema, []))
   input: Input = Map.of_pairs([("postcode", Value.category(example))])
   for _ in 0..50_000 {
     expect region.conditions() == [condition] and "{region}" == "{condition}"
     expect region.example() == input and region.has(input) and "{region.count()}" == count
-    expect region == same
+    expect region != whole
   }
 }

@@ -16,6 +16,7 @@ fn report_outside<Outcome: Owned + Copy + Equal>(
   claim if fails error { is_true_error(error, schema, old_rules, new_rules, intended) }
   claim pairs_tried() <= budget + 1
   claim if succeeds { looks_taken() <= budget }
+  claim if succeeds { 200 * ranges_in(result.findings().changes) <= budget }
   claim if succeeds { (result is :incomplete(_)) == has_run_out() }
   claim if succeeds {
     are_counts_exact(result, schema, old_rules, new_rules, intended)
@@ -35,6 +36,7 @@ fn report_outside<Outcome: Owned + Copy + Equal>(
   }
 
   findings = findings_of(schema, old_rules, new_rules, pieces)
+  prove 200 * ranges_in(findings.changes) == search.room_for(found) <= budget
   prove every input: Input {
     is_changed = changes_outside(schema, old_rules, new_rules, intended, input)
     times = times_listed(findings.changes, input)
@@ -128,6 +130,7 @@ fn findings_of<Outcome: Owned + Copy>(
   proved require every piece in pieces { fits(piece.block, schema) }
   claim result.count.value() == result.changes.sum(change => change.count.value())
   claim result.changes.size == (old pieces).size
+  claim ranges_in(result.changes) == (old pieces).sum(piece => block.weight_of(piece.block.sides))
   claim every at, change in result.changes {
     is_made_from(change, (old pieces)[at], schema, old_rules, new_rules)
   }

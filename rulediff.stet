@@ -106,6 +106,7 @@ pub fn compare<Outcome: Owned + Copy + Equal>(
   claim before Budget.spend(_, _) { not has_run_out() }
   claim pairs_tried() <= budget + 1
   claim if succeeds { looks_taken() <= budget }
+  claim if succeeds { 200 * ranges_in(result.findings().changes) <= budget }
 
   report_outside(schema, old_rules, new_rules, [], budget)
 }
@@ -147,6 +148,9 @@ pub fn check_edit<Outcome: Owned + Copy + Equal>(
   claim before Budget.spend(_, _) { not has_run_out() }
   claim pairs_tried() <= budget + 1
   claim if succeeds { looks_taken() <= budget }
+  claim if succeeds and result is :escapes(report) {
+    200 * ranges_in(report.findings().changes) <= budget
+  }
 
   report = report_outside(schema, old_rules, new_rules, intended, budget)
   match report {

@@ -116,6 +116,8 @@ type NextStep = nothing_left | look_again | split(Size, IntSet)
 fn Part.trim(edit self, edit budget: Budget) -> NextStep {
   require not @blockers.is_empty()
 
+  // Payments and looks take turns, so one payment never covers two looks.
+  claim before contact(_, _) { Budget.spend.calls.size == looks_taken() + 1 }
   claim looks_taken() <= old budget.steps_left - budget.steps_left
   claim fails == has_run_out()
   claim if succeeds and result is :split(field, _) { field < @block.sides.size }

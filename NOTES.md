@@ -7,6 +7,15 @@
 - **Is it a change when another rule wins, with the same outcome?** Here it isn't.
 - **What are the possible inputs?** The caller declares them, as fields that each have a range of
   integers or a list of categories. Counts are of those inputs, and not of real traffic.
+- **Does an outcome that isn't equal to itself, such as a NaN, change?** Here it always does, so a
+  list that has one differs even from itself. Calling two such outcomes the same would give an empty
+  report there, but would hide a change from (NaN, 1) to (NaN, 2).
+- **Should the budget limit memory and time too?** Here it only counts the search's steps, so large
+  outcomes or thousands of fields can fill memory before it runs out (README.md has figures).
+  Sharing winners between changes would mend the first, but changes the type of `before` and
+  `after`. Charging more for fields would help with the second, but cuts more reports short.
+- **How long a list should the default budget cover?** Here an edit that affects most rules is
+  incomplete beyond some 15,000 of them. Going further needs an index of the rules.
 
 ## Rules that must always hold
 1. Every input whose outcome changes is in a complete report, and no other input is in any report.
@@ -30,7 +39,6 @@
 - Names of fields and categories are compared exactly. Rules' names needn't be unique.
 - In a printed region, condition or error, a name is quoted as in JSON if it's empty, or has a space,
   a comma, a square bracket, a double quote or a control character.
-- An outcome that isn't equal to itself, such as a NaN, always counts as changed.
 - Changes are in the order of their old rule and then their new rule, with "no match" last.
 - One pair of rules may have several regions, and not always the fewest possible.
 - An example has the lowest integer and the earliest category of its region in each field.

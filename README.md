@@ -58,7 +58,7 @@ demo/main.stet is a longer program, which catches a shipping offer that override
 | `count` | The number of its inputs, as a `big.Nat`, which has no upper limit |
 
 ## The budget
-A few dozen rules can make more regions than would fit in memory, so the search stops after `budget` steps. A step is about one look at one range of values. The default is a billion, which took up to about 5 seconds and 700 MB in our trials. What an incomplete report lists is true, but it may leave out any number of changes, even if it's empty.
+A few dozen rules can make more regions than would fit in memory, so the search stops after `budget` steps. A step is about one look at one range of values. The default is a billion, which took up to about 9 seconds and 1 GB in our trials with small outcomes and a few dozen fields at most. What an incomplete report lists is true, but it may leave out any number of changes, even if it's empty.
 
 These times are from bench/main.stet, on made-up price tables with five fields and the default budget:
 
@@ -66,11 +66,17 @@ These times are from bench/main.stet, on made-up price tables with five fields a
 |-|-|-|-|
 | Ten outcomes changed | 3 ms | 20 ms | 0.3 s |
 | Five pairs of rules swapped | 4 ms | 40 ms | 0.5 s |
+| The default's outcome changed | 0.4 s | 0.7 s | 1.7 s |
 | Every rule cut in two | 0.4 s | incomplete | incomplete |
+
+Three things cost more than you might expect:
+- **An edit that affects most rules** takes steps by the square of the list's length, even if it's one line. With separate rules on one field, the default budget is enough to reprice about 15,000, or to put a rule that matches everything above about 22,000. It's the same for a long list above one rule that has thousands of ranges.
+- **Large outcomes** aren't limited by the budget. Each change has its own copy of its winners and of the names in its example, so 65,536 regions with an outcome of 20 KB took 1.5 GB. Use a `Frozen` outcome, whose copies are shared, or an id, which is also quick to compare.
+- **Thousands of fields** aren't either. Every rule takes room for every field, so 10,000 rules on 1,000 fields took 1.2 GB before the first step. One rule on 15,000 fields took 8 GB.
 
 ## What's proved
 **Reports,** for every schema, pair of lists and budget:
-- In a complete report, an input is in a region exactly when it's a possible input whose outcome differs. So a rewrite that keeps every outcome has no regions.
+- In a complete report, an input is in a region exactly when it's a possible input whose outcome differs. So a rewrite that keeps every outcome has no regions. Outcomes are compared with `==`, so a NaN differs even from itself.
 - No input is in two regions, and an incomplete report has no input whose outcome is the same.
 - A change names the rules and outcomes that win on every input of its region, and its example is in that region.
 - A region's count is the number of possible inputs in it, however large. The total is the sum of those counts, and in a complete report it's the number of inputs that change.
@@ -85,7 +91,7 @@ These times are from bench/main.stet, on made-up price tables with five fields a
 **The budget:**
 - A report is incomplete, or a check undecided, exactly when the search asked for more steps than were left of your budget. It asks for none after that.
 - The search tries at most `budget + 1` pairs of rules, and makes at most `budget` comparisons of a block of inputs with a rule or an intended region that may hide it. Before each such comparison, it pays a step for every range in the two.
-- The regions that it finds have at most one range for every 200 steps of the budget.
+- A report's regions have at most one range for every 200 steps of the budget. Categories that are next to each other in their field count as one range.
 - The search doesn't go in circles. Each pass over a block of inputs finishes with it, drops one of the rules that it has to look at, or finds a cut that leaves inputs on both sides.
 
 **Panics and ending:** nothing in the package panics, and every call ends.
@@ -98,9 +104,11 @@ These times are from bench/main.stet, on made-up price tables with five fields a
 - A few indexes are still checked at run time, though they're proved never to fail. Stet doesn't carry those proofs over to an importer, so a program that says `must not panic` itself can't call `compare` or `check_edit`. One that says `must only panic explicitly` or `must terminate` can.
 
 ## What's only tested
-- That a report is complete when the budget is ample, that a larger budget only adds to a report, and that a small edit of a long list takes steps in proportion to its length. The longest list that's tested has 100,000 rules.
+- That a report is complete when the budget is ample, and that a larger budget only adds to a report.
+- That some small edits of a long list take steps in proportion to its length: swapping two neighbors, and changing the outcome of one rule, or of the default in a table on one field. The longest list that's tested has 100,000 rules.
 - The order of the changes, and that an example has its region's lowest values.
-- That `conditions()` leaves out the fields that a region doesn't narrow, and all printed text.
+- That `conditions()` leaves out the fields that a region doesn't narrow, and all printed text, including that a printed list of categories reads back as the same names.
+- That reading a region doesn't go through all of a field's categories, and that two outcomes are only compared if their rules share an input.
 - That a program can add the package with no warning of a panic, and release it with an outcome type of its own (test/importer.sh).
 
 Reports are also compared with two plain models. One tries every input of a small schema, and the other draws schemas whose fields reach the ends of Int.

@@ -88,7 +88,7 @@ pub fn carve(
         inside.block.restrict(field, values)
         part.block.exclude(field, values)
 
-        // The inside goes first. It has fewer blockers, so the list of pending parts stays short.
+        // The inside goes first. It usually meets fewer blockers, which keeps `pending` short.
         pending.push(part)
         pending.push(inside)
       }

@@ -124,6 +124,11 @@ test "outcomes are compared with ==, so one that isn't equal to itself always ch
   expect compare(tickets(), rules, rules) is :complete(found) and "{found.count}" == "3"
 }
 
+test "an outcome of none isn't the same as no match" {
+  rules = [Rule<Int?> { when: [at_most("age", 0)], outcome: none }]
+  expect compare(tickets(), rules, []) is :complete(found) and "{found.count}" == "3"
+}
+
 test "reports can be compared" {
   expect complete([child()], [senior()]) == complete([child()], [senior()])
   expect complete([child()], []).changes[0].region == complete([], [child()]).changes[0].region

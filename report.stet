@@ -16,7 +16,10 @@ fn report_outside<Outcome: Owned + Copy + Equal>(
   claim if fails error { is_true_error(error, schema, old_rules, new_rules, intended) }
   claim pairs_tried() <= budget + 1
   claim if succeeds { looks_taken() <= budget }
-  claim if succeeds { 200 * ranges_in(result.findings().changes) <= budget }
+  claim if succeeds {
+    looks_taken() + 200 * ranges_in(result.findings().changes) <= budget
+  }
+
   claim if succeeds { (result is :incomplete(_)) == has_run_out() }
   claim if succeeds {
     are_counts_exact(result, schema, old_rules, new_rules, intended)
@@ -36,7 +39,7 @@ fn report_outside<Outcome: Owned + Copy + Equal>(
   }
 
   findings = findings_of(schema, old_rules, new_rules, pieces)
-  prove 200 * ranges_in(findings.changes) == search.room_for(found) <= budget
+  prove 200 * ranges_in(findings.changes) == search.room_for(found)
   prove every input: Input {
     is_changed = changes_outside(schema, old_rules, new_rules, intended, input)
     times = times_listed(findings.changes, input)

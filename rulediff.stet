@@ -106,7 +106,9 @@ pub fn compare<Outcome: Owned + Copy + Equal>(
   claim before Budget.spend(_, _) { not has_run_out() }
   claim pairs_tried() <= budget + 1
   claim if succeeds { looks_taken() <= budget }
-  claim if succeeds { 200 * ranges_in(result.findings().changes) <= budget }
+  claim if succeeds {
+    looks_taken() + 200 * ranges_in(result.findings().changes) <= budget
+  }
 
   report_outside(schema, old_rules, new_rules, [], budget)
 }
@@ -149,7 +151,7 @@ pub fn check_edit<Outcome: Owned + Copy + Equal>(
   claim pairs_tried() <= budget + 1
   claim if succeeds { looks_taken() <= budget }
   claim if succeeds and result is :escapes(report) {
-    200 * ranges_in(report.findings().changes) <= budget
+    looks_taken() + 200 * ranges_in(report.findings().changes) <= budget
   }
 
   report = report_outside(schema, old_rules, new_rules, intended, budget)

@@ -68,7 +68,6 @@ pub fn search<Outcome: Owned + Equal>(
   // The one extra is for the pair that the budget may refuse.
   claim pairs_tried() <= steps + 1
   claim looks_taken() + room_for(result.pieces) <= steps
-  claim room_for(result.pieces) <= steps
   claim are_attributed(result.pieces, old_rows, new_rows)
   claim every point: Point {
     times_found(result.pieces, point) <= Int(is_wanted(old_rows, new_rows, ignored, point))

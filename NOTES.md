@@ -1,21 +1,7 @@
 # Notes
 
 ## Open questions about the spec
-- **What is an input that no rule matches?** Here its outcome is "no match", which differs from every
-  rule's outcome. So an input that loses its only rule is reported. A list that has a default should
-  end with a rule that has no conditions.
-- **Is it a change when another rule wins, with the same outcome?** Here it isn't.
-- **What are the possible inputs?** The caller declares them, as fields that each have a range of
-  integers or a list of categories. Counts are of those inputs, and not of real traffic.
-- **Does an outcome that isn't equal to itself, such as a NaN, change?** Here it always does, so a
-  list that has one differs even from itself. Calling two such outcomes the same would give an empty
-  report there, but would hide a change from (NaN, 1) to (NaN, 2).
-- **Should the budget limit memory and time too?** Here it only counts the search's steps, so large
-  outcomes or thousands of fields can fill memory before it runs out (README.md has figures).
-  Sharing winners between changes would mend the first, but changes the type of `before` and
-  `after`. Charging more for fields would help with the second, but cuts more reports short.
-- **How long a list should the default budget cover?** Here an edit that affects most rules is
-  incomplete beyond some 15,000 of them. Going further needs an index of the rules.
+None.
 
 ## Rules that must always hold
 1. Every input whose outcome changes is in a complete report, and no other input is in any report.
@@ -29,8 +15,15 @@
    No other report is marked so, and the search pays the budget for its work.
 7. A region's conditions are accepted as an intended region, and match just its inputs.
 8. No call panics or runs forever.
+9. With the default budget, the edits of plain tables that README.md lists are never incomplete or
+   undecided.
 
 ## Other rules
+- "No match" is an outcome of its own, which differs from every rule's. So an input that loses its
+  only rule is reported. A list that has a default ends with a rule that has no conditions.
+- Another winner with the same outcome is no change.
+- The caller declares the possible inputs. Counts are of those, and not of real traffic.
+- An outcome that isn't equal to itself, such as a NaN, always changes.
 - A range in a condition may reach past its field's ends. Only the possible inputs count.
 - A rule that no input can match, as with an empty `one_of` or two conditions that exclude each
   other, is allowed and never wins.
@@ -43,7 +36,7 @@
 - One pair of rules may have several regions, and not always the fewest possible.
 - An example has the lowest integer and the earliest category of its region in each field.
 - An empty list of intended regions allows no change. An intended region with no conditions allows all.
-- The budget counts steps and not time, so the same call always gives the same report. It covers the
-  search, and not reading the rules before it, or writing out the regions that it found. Two
-  outcomes are only compared if their rules share an input. That's charged the same whatever their
-  size, so large outcomes make a step take longer.
+- The budget counts steps, and not memory or time, so the same call always gives the same report.
+  It covers the search, and not reading the rules before it, or writing out the regions it found.
+- Two outcomes are only compared if their rules share an input. That's charged the same whatever
+  their size, so large outcomes make a step take longer.

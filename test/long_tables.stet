@@ -1,0 +1,159 @@
+// Edits that touch every row of a table of 100,000 rules, with the exact answer to each.
+import random
+import rulediff {
+  Change, Condition, Findings, Report, Rule, Schema, at_least, between, category_field, check_edit,
+  compare, integer_field, one_of,
+}
+
+const size = 100_000
+
+data Unmet { expectation: Text }
+
+fn check(expectation: Str, is_met: Bool) {
+  if not is_met { fail Unmet { expectation } }
+}
+
+fn whole(title: Str, take report: Report<Int>, regions: Size, inputs: Int) -> Findings<Int> {
+  :complete(found) = take report else fail Unmet { expectation: "{title}: a complete report" }
+  check("{title}: {regions} regions", found.changes.size == regions)
+  check("{title}: {inputs} inputs", "{found.count}" == "{inputs}")
+  found
+}
+
+fn raised(rules: [Rule<Int>]) -> List<Rule<Int>> {
+  rules.map(rule => Rule { ..rule, outcome: rule.outcome + 1 })
+}
+
+fn summary(change: Change<Int>) -> Text {
+  winners = [change.before, change.after].map(winner => {
+    if winner is some(rule) { "rule {rule.index} ({rule.outcome})" } else { "no match" }
+  })
+
+  "{change.region}: {winners.join(" to ")}"
+}
+
+fn skus() -> Schema { Schema.new([integer_field("sku", 0, size - 1)]) }
+
+fn sku_table() -> List<Rule<Int>> {
+  List.filled_by(size, i => Rule<Int> { when: [between("sku", i, i)], outcome: i })
+}
+
+fn check_rises(changes: [Change<Int>]) {
+  for i, change in changes {
+    expected = "sku in [{i}]: rule {i} ({i}) to rule {i} ({i + 1})"
+    check(expected, summary(change) == expected)
+  }
+}
+
+fn raise_every_price() {
+  (before, after) = (sku_table(), raised(sku_table()))
+  check_rises(whole("raised", compare(skus(), before, after), size, size).changes)
+
+  :incomplete(found) = compare(skus(), before, after, budget: 1_000)
+    else fail Unmet { expectation: "a small budget runs out" }
+  check_rises(found.changes)
+}
+
+fn reverse_the_list() {
+  (before, after) = (sku_table(), sku_table().reversed())
+  _ = whole("reversed", compare(skus(), before, after), 0, 0)
+  check("reversing is confined", check_edit(skus(), before, after, []) is :confined)
+}
+
+fn put_a_catch_all_on_top() {
+  after = [Rule<Int> { outcome: 7 }] + sku_table()
+  found = whole("catch-all", compare(skus(), sku_table(), after), size - 1, size - 1)
+  for at, change in found.changes {
+    i = if at < 7 { at } else { at + 1 }
+    expected = "sku in [{i}]: rule {i} ({i}) to rule 0 (7)"
+    check(expected, summary(change) == expected)
+  }
+}
+
+fn check_a_rise() {
+  (before, after) = (sku_table(), raised(sku_table()))
+  :escapes(report) = check_edit(skus(), before, after, [[between("sku", 0, size - 2)]])
+    else fail Unmet { expectation: "the last sku escapes" }
+  expected = "sku in [99999]: rule 99999 (99999) to rule 99999 (100000)"
+  check(expected, whole("escaped", report, 1, 1).changes.map(summary) == [expected])
+
+  each_sku = before.map(rule => rule.when)
+  check("the rise is confined", check_edit(skus(), before, after, each_sku) is :confined)
+}
+
+fn bands(from: Int) -> List<Rule<Int>> {
+  List.filled_by(size, i => Rule<Int> {
+    when: [between("grams", from + 10 * i, from + 10 * i + 9)],
+    outcome: i,
+  })
+}
+
+fn shift_every_band() {
+  schema = Schema.new([integer_field("grams", 0, 999_999)])
+  found = whole("shifted", compare(schema, bands(0), bands(5)), size, 500_000)
+  for at, expected in [
+    "grams in [0 to 4]: rule 0 (0) to no match",
+    "grams in [10 to 14]: rule 1 (1) to rule 0 (0)",
+  ] {
+    check(expected, summary(found.changes[at]) == expected)
+  }
+}
+
+fn raise_under_a_ban(is_zone_first: Bool, is_shuffled: Bool) {
+  (zone, grams) = (integer_field("zone", 1, 500), integer_field("grams", 1, 201_000))
+  schema = Schema.new(if is_zone_first { [zone, grams] } else { [grams, zone] })
+  var old_grid = List.filled_by(size, n => {
+    (z, b) = (1 + n / 200, 1 + n % 200)
+    Rule<Int> {
+      when: [between("zone", z, z), between("grams", 1_000 * b - 999, 1_000 * b)],
+      outcome: 1_000 * z + b,
+    }
+  })
+
+  var new_grid = raised(old_grid), rng = random.new(1)
+  if is_shuffled {
+    rng.shuffle(edit old_grid)
+    rng.shuffle(edit new_grid)
+  }
+
+  ban = Rule<Int> { when: [between("zone", 7, 7)], outcome: -1 }
+  default = Rule<Int> { outcome: 0 }
+  report = compare(schema, [ban] + old_grid + [default], [ban] + new_grid + [default])
+  for change in whole("zones", report, 99_800, 99_800_000).changes {
+    price = change.before?.outcome else fail Unmet { expectation: "an old winner" }
+    (z, b) = (price / 1_000, price % 1_000)
+    conditions = change.region.conditions()
+    check(
+      "a change is one cell outside zone 7",
+      z != 7
+        and conditions.has(between("zone", z, z))
+        and conditions.has(between("grams", 1_000 * b - 999, 1_000 * b)),
+    )
+  }
+}
+
+fn raise_every_category() {
+  schema = Schema.new([category_field("item", List.filled_by(size, n => "c{n}"))])
+  before = List.filled_by(size, i => Rule<Int> {
+    when: [one_of("item", ["c{7_919 * i % size}"])],
+    outcome: i,
+  })
+
+  for i, change in whole("items", compare(schema, before, raised(before)), size, size).changes {
+    expected = "item in [c{7_919 * i % size}]: rule {i} ({i}) to rule {i} ({i + 1})"
+    check(expected, summary(change) == expected)
+  }
+}
+
+fn main() {
+  raise_every_price()
+  reverse_the_list()
+  put_a_catch_all_on_top()
+  check_a_rise()
+  shift_every_band()
+  for is_zone_first in [true, false] {
+    for is_shuffled in [false, true] { raise_under_a_ban(is_zone_first, is_shuffled) }
+  }
+
+  raise_every_category()
+}

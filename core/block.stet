@@ -1,7 +1,7 @@
 // A block is a set of inputs with one set of values for each field, as a rectangle has a side for
 // each axis. A point is one input, with a number for each field.
 import big { Nat }
-import ./int_set { IntSet }
+import ./int_set { IntSet, Range }
 
 pub type Point = List<Int>
 
@@ -79,6 +79,19 @@ pub fn Block.exclude(edit self, field: Size, values: IntSet) {
   }
 
   @sides[field] = @sides[field].difference(values)
+}
+
+// From the block's lowest value in a field to its highest, or all of Int if it has none there.
+pub fn Block.span(self, field: Size) -> Range {
+  claim every point: Point {
+    if @holds(point) { result.low <= (point.get(field) else 0) <= result.high }
+  }
+
+  if @sides.get(field) is some(side) and side.ranges.last() is some(last) {
+    Range { low: side.ranges[0].low, high: last.high }
+  } else {
+    Range { low: Int.min_value(), high: Int.max_value() }
+  }
 }
 
 // The point with the lowest value in every field.

@@ -4,6 +4,7 @@
 // twin matches too, so the other list's winner is the twin or a row above it. After a small edit
 // nearly every row has a twin, which leaves about one pair for each row, instead of all pairs.
 import ./block { Block }
+import ./neighbors { is_rising }
 import ./search { Row }
 
 // For each row, the position of its twin among the others, or their number if it has none.
@@ -43,17 +44,24 @@ pub fn Rivals.new(take twins_of_new: List<Size>) -> Rivals {
 }
 
 // Lists the new rows that can win along with the current old row, whose twin is given, and moves on
-// to the next old row.
-pub fn Rivals.next_row(edit self, twin: Size) -> List<Size> {
+// to the next old row. Given the new rows that are `near` it, this only looks at those.
+pub fn Rivals.next_row(edit self, twin: Size, near: List<Size>? = none) -> List<Size> {
   require @old_row < Size.max_items()
-  claim @old_row == old @old_row + 1 and @twins_of_new == old @twins_of_new
-  claim result.all(j => j < @twins_of_new.size)
-  claim every b, j in result {
-    every a in 0..b { result[a] < j }
+  proved require if near is some(rows) {
+    is_rising(rows) and every j in rows { j < @twins_of_new.size }
   }
 
+  claim @old_row == old @old_row + 1 and @twins_of_new == old @twins_of_new
+  claim result.all(j => j < @twins_of_new.size)
+  claim is_rising(result)
   claim every j, its_twin in @twins_of_new {
-    if j <= twin and its_twin >= old @old_row { result.has(j) }
+    if j <= twin and its_twin >= old @old_row and (near?.has(j) else true) { result.has(j) }
+  }
+
+  if near is some(rows) {
+    i = @old_row
+    @old_row += 1
+    return rows.filter(j => j <= twin and @twins_of_new[j] >= i)
   }
 
   var rivals = List<Size>(), at = 0

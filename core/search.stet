@@ -5,6 +5,7 @@
 import ./block { Block, Point, weight_of }
 import ./budget { Budget, OutOfBudget, has_run_out }
 import ./carve { carve, is_blocked, looks_taken, steps_to_store, times_held }
+import ./index { Index }
 import ./rivals { Rivals, twins }
 
 pub data Row<Outcome: Owned> { block: Block, outcome: Outcome }
@@ -81,8 +82,10 @@ pub fn search<Outcome: Owned + Equal>(
 
   var pieces = List<Piece>(), budget = Budget.new(steps)
   var rivals = Rivals.new(twins(new_rows, old_rows))
+  var index = index_of(old_rows, new_rows, ignored)
   spec twins_of_new = rivals.twins_of_new
   for i, twin in twins(old_rows, new_rows) {
+    invariant is_index_of(index, old_rows, new_rows, ignored)
     invariant pairs_tried() <= steps - budget.steps_left
     invariant looks_taken() + room_for(pieces) <= steps - budget.steps_left
     invariant rivals.old_row == i and rivals.twins_of_new == twins_of_new
@@ -94,7 +97,7 @@ pub fn search<Outcome: Owned + Equal>(
       )
     }
 
-    columns = rivals.next_row(twin)
+    columns = rivals.next_row(twin, index.new_rows_near(i))
     prove every point: Point {
       if winner(old_rows, point) == i and winner(new_rows, point) is some(j) {
         j <= twin and i <= twins_of_new[j] and columns.has(j)
@@ -102,6 +105,7 @@ pub fn search<Outcome: Owned + Equal>(
     }
 
     for done, j in columns {
+      invariant is_index_of(index, old_rows, new_rows, ignored)
       invariant pairs_tried() <= steps - budget.steps_left
       invariant looks_taken() + room_for(pieces) <= steps - budget.steps_left
       invariant every point: Point {
@@ -111,10 +115,11 @@ pub fn search<Outcome: Owned + Equal>(
         )
       }
 
-      search_pair(
+      scanned = search_pair(
         old_rows,
         new_rows,
         ignored,
+        index,
         i,
         j,
         edit pieces,
@@ -122,6 +127,8 @@ pub fn search<Outcome: Owned + Equal>(
       ) catch OutOfBudget(_) {
         return Found { pieces, is_complete: false }
       }
+
+      index.note_scanned(scanned)
     }
   }
 
@@ -141,23 +148,26 @@ spec fn is_done<Outcome: Owned>(
   old_row < i or (old_row == i and any j in columns { j == new_row })
 }
 
-// Adds the pieces in which old row i and new row j both win, if their outcomes differ.
+// Adds the pieces in which old row i and new row j both win, if their outcomes differ. Returns how
+// many blocks it went through, which is just the new row's if there was nothing to carve.
 fn search_pair<Outcome: Owned + Equal>(
   old_rows: [Row<Outcome>],
   new_rows: [Row<Outcome>],
   ignored: [Block],
+  index: Index,
   i: Size,
   j: Size,
   edit pieces: List<Piece>,
   edit budget: Budget,
-) {
+) -> Size {
   require i < old_rows.size, j < new_rows.size
+  proved require is_index_of(index, old_rows, new_rows, ignored)
   claim fails == has_run_out()
   claim if succeeds { budget.steps_left < old budget.steps_left }
   claim looks_taken() + room_for(pieces) - room_for(old pieces)
     <= old budget.steps_left - budget.steps_left
-  claim before blockers_of(_, _, _) {
-    last Budget.spend(_, steps) returned _ and steps >= ignored.size + i + j
+  claim before Index.blockers_of(_, _, _) {
+    last Budget.spend(_, steps) returned _ and steps >= index.blocks_to_scan(i, j)
   }
 
   claim if are_attributed(old pieces, old_rows, new_rows) {
@@ -178,10 +188,11 @@ fn search_pair<Outcome: Owned + Equal>(
   budget.spend(1 + old_row.block.weight() + new_row.block.weight())
 
   // The outcomes come second, since they may be large, and their size isn't paid for.
-  if not old_row.block.overlaps(new_row.block) or old_row.outcome == new_row.outcome { return }
+  if not old_row.block.overlaps(new_row.block) or old_row.outcome == new_row.outcome { return 1 }
 
-  budget.spend(ignored.size + i + j)
-  blockers = blockers_of(old_rows[..i], new_rows[..j], ignored)
+  scanned = index.blocks_to_scan(i, j)
+  budget.spend(scanned)
+  blockers = index.blockers_of(i, j)
 
   // What's left after carving is just where these two rows win.
   prove every point: Point {
@@ -210,23 +221,34 @@ fn search_pair<Outcome: Owned + Equal>(
   }
 
   if not is_complete { fail OutOfBudget {} }
+  scanned
 }
 
-fn blockers_of<Outcome: Owned>(
-  old_above: [Row<Outcome>],
-  new_above: [Row<Outcome>],
+spec fn is_index_of<Outcome: Owned>(
+  index: Index,
+  old_rows: [Row<Outcome>],
+  new_rows: [Row<Outcome>],
   ignored: [Block],
-) -> List<read Block> {
-  claim every point: Point {
-    is_blocked(result, point)
-      == (ignored.any(block => block.holds(point))
-        or old_above.any(row => row.block.holds(point))
-        or new_above.any(row => row.block.holds(point)))
-  }
+) -> Bool {
+  index.old_start == ignored.size
+    and index.new_start == index.old_start + old_rows.size
+    and index.blocks.size == index.new_start + new_rows.size
+    and (every at, block in ignored { index.blocks[at] == block })
+    and (every i, row in old_rows { index.blocks[index.old_start + i] == row.block })
+    and every j, row in new_rows { index.blocks[index.new_start + j] == row.block }
+}
 
-  var blockers = List<read Block>()
-  for block in ignored { blockers.push(block) }
-  for row in old_above { blockers.push(row.block) }
-  for row in new_above { blockers.push(row.block) }
-  blockers
+fn index_of<Outcome: Owned>(
+  old_rows: [Row<Outcome>],
+  new_rows: [Row<Outcome>],
+  ignored: [Block],
+) -> Index {
+  claim is_index_of(result, old_rows, new_rows, ignored)
+
+  var blocks = List<read Block>()
+  for block in ignored { blocks.push(block) }
+  for row in old_rows { blocks.push(row.block) }
+  new_start = blocks.size
+  for row in new_rows { blocks.push(row.block) }
+  Index.new(blocks, ignored.size, new_start)
 }

@@ -285,7 +285,16 @@ fn by_span(positions: [Size], column: [Range]) -> List<Size> {
   claim is_by_start(result, column)
   claim every at: Size { result.has(at) == positions.has(at) }
 
-  positions.sorted_by(at => (column[at].low, column[at].high))
+  // Looking up the spans in a sort's key would make the proofs rest on std's `assumed` claims.
+  var entries = List<(Range, Size)>()
+  for done, at in positions {
+    invariant entries.size == done
+      and every k, entry in entries { entry.1 == positions[k] and entry.0 == column[entry.1] }
+
+    entries.push((column[at], at))
+  }
+
+  entries.sorted_by(((span, _)) => (span.low, span.high)).map(((_, at)) => at)
 }
 
 // The pairs whose spans overlap in the column.

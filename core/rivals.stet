@@ -4,7 +4,7 @@
 // twin matches too, so the other list's winner is the twin or a row above it. After a small edit
 // nearly every row has a twin, which leaves about one pair for each row, instead of all pairs.
 import ./block { Block }
-import ./neighbors { is_rising }
+import ./neighbors { are_below, is_rising }
 import ./search { Row }
 
 // For each row, the position of its twin among the others, or their number if it has none.
@@ -47,9 +47,7 @@ pub fn Rivals.new(take twins_of_new: List<Size>) -> Rivals {
 // to the next old row. Given the new rows that are `near` it, this only looks at those.
 pub fn Rivals.next_row(edit self, twin: Size, near: List<Size>? = none) -> List<Size> {
   require @old_row < Size.max_items()
-  proved require if near is some(rows) {
-    is_rising(rows) and every j in rows { j < @twins_of_new.size }
-  }
+  proved require if near is some(rows) { is_rising(rows) and are_below(rows, @twins_of_new.size) }
 
   claim @old_row == old @old_row + 1 and @twins_of_new == old @twins_of_new
   claim result.all(j => j < @twins_of_new.size)

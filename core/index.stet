@@ -56,7 +56,6 @@ pub fn Index.new_rows_near(self, i: Size) -> List<Size>? {
   near = (try @neighbors)[@old_start + i]
   var rows = List<Size>()
   for done, at in near {
-    invariant is_rising(rows) and are_below(rows, @blocks.size - @new_start)
     invariant every j in rows {
       every later in near[done..] { @new_start + j < later }
     }

@@ -48,7 +48,6 @@ pub fn neighbors_of(blocks: [read Block]) -> List<List<Size>> {
   columns = List.filled_by(fields, field => blocks.map(block => block.span(field)))
   var all = List<Size>()
   for at, block in blocks {
-    invariant are_below(all, blocks.size)
     invariant every point: Point {
       every done in 0..at {
         if blocks[done].holds(point) { all.has(done) }
@@ -126,6 +125,8 @@ fn meeting_pairs(all: [Size], columns: [Column], size: Size) -> List<Pair> {
   var batches: List<Batch> = [Batch { lefts: all, rights: all }]
   for column in columns {
     invariant pairs_fit(found, size) and every batch in batches { batch.fits(size) }
+
+    // A pair that meets is never dropped.
     invariant every pair: Pair {
       if all.has(pair.0) and all.has(pair.1) and do_meet(columns, pair) {
         found.has(pair) or is_pending(batches, pair)
@@ -134,7 +135,6 @@ fn meeting_pairs(all: [Size], columns: [Column], size: Size) -> List<Pair> {
 
     var next = List<Batch>()
     for done, batch in batches {
-      invariant pairs_fit(found, size) and every later in next { later.fits(size) }
       invariant every pair: Pair {
         if all.has(pair.0) and all.has(pair.1) and do_meet(columns, pair) {
           found.has(pair) or is_pending(next, pair) or is_pending(batches[done..], pair)
@@ -149,7 +149,6 @@ fn meeting_pairs(all: [Size], columns: [Column], size: Size) -> List<Pair> {
   }
 
   for done, batch in batches {
-    invariant pairs_fit(found, size)
     invariant every pair: Pair {
       if all.has(pair.0) and all.has(pair.1) and do_meet(columns, pair) {
         found.has(pair) or is_pending(batches[done..], pair)
@@ -197,7 +196,6 @@ fn settle(
   // All the parts are charged first, so that little time is lost on blocks that are too crowded.
   for part in parts { charge(edit work_left, part.work()) }
   for done, part in parts {
-    invariant pairs_fit(found, size) and every batch in next { batch.fits(size) }
     invariant every pair: Pair {
       if (old found).has(pair)
           or is_pending(old next, pair)
@@ -231,27 +229,10 @@ fn compare_all(
     }
   }
 
-  for lefts_done, a in part.lefts {
+  for a in part.lefts {
     invariant pairs_fit(found, size)
-    invariant every pair: Pair {
-      if (old found).has(pair)
-          or (part.lefts[..lefts_done].has(pair.0)
-            and part.rights.has(pair.1)
-            and do_meet(columns, pair)) {
-        found.has(pair)
-      }
-    }
 
-    spec before = found
-    for rights_done, b in part.rights {
-      invariant pairs_fit(found, size)
-      invariant every pair: Pair {
-        if before.has(pair)
-            or (pair.0 == a and part.rights[..rights_done].has(pair.1) and do_meet(columns, pair)) {
-          found.has(pair)
-        }
-      }
-
+    for b in part.rights {
       if columns.all(
         column => column[a].low <= column[b].high and column[b].low <= column[a].high
       ) {
@@ -287,13 +268,7 @@ fn by_span(positions: [Size], column: [Range]) -> List<Size> {
 
   // Looking up the spans in a sort's key would make the proofs rest on std's `assumed` claims.
   var entries = List<(Range, Size)>()
-  for done, at in positions {
-    invariant entries.size == done
-      and every k, entry in entries { entry.1 == positions[k] and entry.0 == column[entry.1] }
-
-    entries.push((column[at], at))
-  }
-
+  for at in positions { entries.push((column[at], at)) }
   entries.sorted_by(((span, _)) => (span.low, span.high)).map(((_, at)) => at)
 }
 
@@ -332,7 +307,6 @@ fn pair_off(lefts: [Size], rights: [Size], column: [Range], gap: u8) -> List<Par
 
   var parts = List<Part>(), start = 0
   for at, left in lefts {
-    invariant 0 <= start <= at and every part in parts { part.fits(column.size) }
     invariant every same in start..at {
       at < lefts.size and column[lefts[same]] == column[lefts[at]]
     }

@@ -49,3 +49,19 @@ test "blocks that all overlap are given up on" {
 test "empty blocks don't crowd each other" {
   expect neighbors_among(List.filled(10_000, box([(1, 0)]))).all(near => near.is_empty())
 }
+
+// In every field the three grids have spans of three widths, so each block goes to several batches.
+test "three grids that nest, with their bans and defaults, are within the limit on work" {
+  (across, size) = (30, 27_000)
+  var blocks = List.filled(6, box([(0, across * size); 3]))
+  for n in 0..size {
+    cells = [n % across, n / across % across, n / across / across]
+    offsets = [7_919 * n % size, 104_729 * n % size, 1_299_709 * n % size]
+    for width in [size, 900, 1] {
+      lows = [0, 1, 2].map(field => cells[field] * size + offsets[field] / width * width)
+      blocks.push(box(lows.map(low => (low, low + width - 1))))
+    }
+  }
+
+  expect neighbors_among(blocks)[6..].all(near => near.size == 6 + 3)
+}

@@ -41,3 +41,21 @@ test "edited lists are compared exactly" (
     [],
   )
 }
+
+type Value = Int where 0 <= it <= 3
+type Dot = (Value, Value, Value)
+
+fn shape_of(dot: Dot) -> Shape { (1 << dot.0, 1 << dot.1, 1 << dot.2) }
+
+// These are long enough for the index to be built partway through.
+test "long lists of points, among a few larger blocks, are compared exactly" (
+  dots: [[(Dot, Price); 80]; 2],
+  larger: [[(Shape, Price); 3]; 2],
+  ignored: [Dot; 10],
+) {
+  [before, after] = [0, 1].map(side => {
+    larger[side][..1] + dots[side].map(((dot, price)) => (shape_of(dot), price)) + larger[side][1..]
+  }) else panic("there are two")
+
+  expect_exact(before, after, ignored.map(shape_of))
+}

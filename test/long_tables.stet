@@ -1,9 +1,10 @@
-// Edits that touch every row of a table of 100,000 rules, with the exact answer to each.
+// Edits that touch every row of a table of 100,000 rules.
 import random
 import rulediff {
   Change, Condition, Findings, Report, Rule, Schema, at_least, between, category_field, check_edit,
   compare, integer_field, one_of,
 }
+import ./plain { Edit, Layout, Plan }
 
 const size = 100_000
 
@@ -145,6 +146,14 @@ fn raise_every_category() {
   }
 }
 
+// tests/plain.tests checks the answers to these at a smaller size.
+fn edit_on_three_fields(layout: Layout) {
+  Edit { schema, before, after, intended } = Plan { layout }.edit_of(size)
+  check("{layout}: a complete report", compare(schema, before, after) is :complete(_))
+  verdict = check_edit(schema, before, after, intended)
+  check("{layout}: a whole verdict", verdict is :confined | :escapes(:complete(_)))
+}
+
 fn main() {
   raise_every_price()
   reverse_the_list()
@@ -156,4 +165,5 @@ fn main() {
   }
 
   raise_every_category()
+  for layout in Layout.all.filter(each => each.fields == 3) { edit_on_three_fields(layout) }
 }

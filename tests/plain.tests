@@ -1,7 +1,10 @@
 // Edits of plain tables get a whole answer, with no more steps a rule than the default budget has
 // for a table of 100,000.
 import random
-import rulediff { Change, Condition, Input, Rule, Value, check_edit, compare, default_budget }
+import rulediff {
+  Change, Condition, Input, Rule, Schema, Value, between, check_edit, compare, default_budget,
+  integer_field,
+}
 import /test/plain { Edit, Layout, Plan, names }
 
 const size = 4_000
@@ -62,4 +65,24 @@ test "so does putting a catch-all above a plain table on one field" (plan: Plan)
   // At this size, the whole budget would be enough even for a search that's quadratic.
   :complete(found) = compare(schema, before, after, budget / 4) else panic("it took too many steps")
   expect_true(found.changes, Edit { schema, before, after, intended: [] }, plan.seed)
+}
+
+// The ban and two intended regions run through every rule, and each rule overlaps two of the other
+// table's. So for each old rule, four pairs of winners have a slab with three holes in it.
+test "a report that's in very many pieces takes little more than the steps to keep them" {
+  schema = Schema.new(names.map(name => integer_field(name, 0, 4 * size)))
+  rods: List<List<Condition>> = [1, 3, 5].map(at => [between("y", at, at), between("z", at, at)])
+  ban = Rule<Int> { when: rods[0], outcome: -1 }
+  (before, after) = ([ban] + slabs_from(0), [ban] + slabs_from(2))
+  ranges_in_a_slab = 18
+  steps = (200 * 4 * ranges_in_a_slab + 2_000) * size
+  expect check_edit(schema, before, after, rods[1..], steps) is :escapes(:complete(found))
+    and "{found.count}" == "{(4 * size + 1) * ((4 * size + 1).pow(2) - 3)}"
+}
+
+fn slabs_from(start: Int) -> List<Rule<Int>> {
+  List.filled_by(size, n => Rule {
+    when: [between("x", start + 4 * n, start + 4 * n + 2)],
+    outcome: start,
+  })
 }

@@ -1,7 +1,13 @@
 # Notes
 
 ## Open questions about the spec
-None.
+- **May a report hold more than one range for every 200 steps?** Two things that must hold clash on
+  a few edits of plain tables on three fields: they're never incomplete, and all that's proved of
+  reports stays proved. That limit is proved, and allows 5 million ranges with the default budget.
+  But 100,000 slabs that are each shifted by half and pierced by a ban and two intended regions need
+  more, however they're divided up (tests/plain.tests has a shorter one). Here the limit stays, since
+  it keeps a runaway search to about 1 GB. Charging 50 steps would cover every such edit that we
+  found, and let a runaway take four times the memory.
 
 ## Rules that must always hold
 1. Every input whose outcome changes is in a complete report, and no other input is in any report.
@@ -16,7 +22,7 @@ None.
 7. A region's conditions are accepted as an intended region, and match just its inputs.
 8. No call panics or runs forever.
 9. With the default budget, the edits of plain tables that README.md lists are never incomplete or
-   undecided.
+   undecided. The exception is a report of more than about 3.8 million ranges (see the question).
 
 ## Other rules
 - "No match" is an outcome of its own, which differs from every rule's. So an input that loses its
@@ -37,6 +43,6 @@ None.
 - An example has the lowest integer and the earliest category of its region in each field.
 - An empty list of intended regions allows no change. An intended region with no conditions allows all.
 - The budget counts steps, and not memory or time, so the same call always gives the same report.
-  It covers the search, and not reading the rules before it, or writing out the regions it found.
+  It covers the search, and not reading or indexing the rules, or writing out the regions it found.
 - Two outcomes are only compared if their rules share an input. That's charged the same whatever
   their size, so large outcomes make a step take longer.

@@ -60,19 +60,36 @@ demo/main.stet is a longer program, which catches a shipping offer that override
 ## The budget
 A few dozen rules can make more regions than would fit in memory, so the search stops after `budget` steps. A step is about one look at one range of values. The default is a billion, which took up to about 9 seconds and 1 GB in our trials with small outcomes and a few dozen fields at most. What an incomplete report lists is true, but it may leave out any number of changes, even if it's empty.
 
-These times are from bench/main.stet, on made-up price tables with five fields and the default budget:
+These times are from bench/main.stet, with the default budget, on made-up price tables whose rules overlap on five fields:
 
 | Edit | 1,000 rules | 10,000 rules | 100,000 rules |
 |-|-|-|-|
 | Ten outcomes changed | 3 ms | 20 ms | 0.3 s |
-| Five pairs of rules swapped | 4 ms | 40 ms | 0.5 s |
+| Five pairs of rules swapped | 6 ms | 40 ms | 0.5 s |
 | The default's outcome changed | 0.4 s | 0.7 s | 1.7 s |
-| Every rule cut in two | 0.4 s | incomplete | incomplete |
+| Every rule cut in two | 50 ms | incomplete | incomplete |
 
-Three things cost more than you might expect:
-- **An edit that affects most rules** takes steps by the square of the list's length, even if it's one line. With separate rules on one field, the default budget is enough to reprice about 15,000, or to put a rule that matches everything above about 22,000. It's the same for a long list above one rule that has thousands of ranges.
-- **Large outcomes** aren't limited by the budget. Each change has its own copy of its winners and of the names in its example, so 65,536 regions with an outcome of 20 KB took 1.5 GB. Use a `Frozen` outcome, whose copies are shared, or an id, which is also quick to compare.
-- **Thousands of fields** aren't either. Every rule takes room for every field, so 10,000 rules on 1,000 fields took 1.2 GB before the first step. One rule on 15,000 fields took 8 GB.
+### Long plain tables
+Some rules are a *grid* if each has one range, one category or no condition on each field, no two share an input, and on each field any two have the same values or none in common. A grid may have holes, and be in any order. A *plain table* is a grid of up to 100,000 rules on up to three fields. It may have one more such rule above it that overlaps the others, as a ban does, and a default below it.
+
+The default budget is enough for these, with the one exception below, and their time grows about with the table's length:
+- **Comparing two plain tables** with the same ban and default, where each rule of either grid shares inputs with at most two of the other. So any number of rules may be repriced, reordered, added or removed.
+- **Checking such an edit,** where the intended regions are a grid of up to 100,000 too, and each rule of either grid meets at most two of them.
+- **Putting a rule that matches everything** above a plain table on one field.
+
+In bench/plain.stet, with 100,000 rules, repricing and shuffling them all takes about half a second. The slowest of these edits takes 2 to 3 seconds, for a million regions.
+
+The exception is a report of more than about 3.8 million ranges, since each range takes 200 steps to keep. That's some 1.2 million regions, or a dozen for every rule. We've only reached it on three fields, with two grids that are out of line with each other, and a ban or intended regions that cut through every rule. The worst that we found need 1.3 times the default to compare, and 3 times to check. With the default, such a check says `:escapes`, with an incomplete report.
+
+### Lists that may run out of budget
+- **Rules that overlap many others,** when an edit affects most of them. That takes steps by the square of the list's length, or more. The default is enough to reprice 14,000 "up to" rules on one field, but not 20,000. A new outcome for the default can be too much as well, as it is with 3,000 of bench/main.stet's prices.
+- **Rules with thousands of scattered categories** or ranges, since each look at a rule pays for them all. Repricing 560 rules, for 70 "up to" weights in each of eight zones of 5,000 postcodes, needs over three times the default. A long list above one such rule is costly too.
+- **Separate rules that aren't a grid,** if on the first field each one's values lie among those of hundreds of others. Repricing 14,000 rules that each have two skus far apart runs out. So does repricing 500 zones that each have 200 weight bands of their own, unless the schema declares the zone first.
+- **A catch-all above a grid on several fields,** or a new outcome for its default, if the grid's rules are scattered.
+
+### What the budget doesn't limit
+- **Large outcomes.** Each change has its own copy of its winners and of the names in its example, so 65,536 regions with an outcome of 20 KB took 1.5 GB. Use a `Frozen` outcome, whose copies are shared, or an id, which is also quick to compare.
+- **Thousands of fields.** Every rule takes room for every field, so 10,000 rules on 1,000 fields took 1.2 GB before the first step. One rule on 15,000 fields took 8 GB.
 
 ## What's proved
 **Reports,** for every schema, pair of lists and budget:
@@ -99,12 +116,14 @@ Three things cost more than you might expect:
 ### Where the proofs stop
 - They're checked for outcomes that are Ints, Texts and a sample variant (proved.stet). That an edit never escapes its own report is checked for Ints. meaning.stet and census.stet define their terms.
 - They don't say how many steps a comparison needs, so they don't promise that any given budget is enough.
-- The limits on work count those operations, and aren't limits on time or memory. That each operation takes time in proportion to its ranges isn't proved, and bench/main.stet only times whole calls. The budget doesn't cover reading the rules, choosing the pairs, the size of an outcome, or writing out the regions.
+- The limits on work count those operations, and aren't limits on time or memory. That each operation takes time in proportion to its ranges isn't proved, and the benchmarks only time whole calls. The budget doesn't cover reading or indexing the rules, choosing the pairs, the size of an outcome, or writing out the regions.
 - They don't cover running out of memory, or what happens inside your outcome's `==`.
 - A few indexes are still checked at run time, though they're proved never to fail. Stet doesn't carry those proofs over to an importer, so a program that says `must not panic` itself can't call `compare` or `check_edit`. One that says `must only panic explicitly` or `must terminate` can.
 
 ## What's only tested
 - That a report is complete when the budget is ample, and that a larger budget only adds to a report.
+- That the default budget covers those edits of plain tables. Ten layouts are drawn at 4,000 rules, with a budget in proportion, and test/long_tables.stet has edits of 100,000.
+- That indexing the rules gives up quickly if they overlap too much. It's tried at most once, when an edit turns out to be large. Reports are proved exact with or without the index.
 - That some small edits of a long list take steps in proportion to its length: swapping two neighbors, and changing the outcome of one rule, or of the default in a table on one field. The longest list that's tested has 100,000 rules.
 - The order of the changes, and that an example has its region's lowest values.
 - That `conditions()` leaves out the fields that a region doesn't narrow, and all printed text, including that a printed list of categories reads back as the same names.

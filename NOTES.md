@@ -1,13 +1,7 @@
 # Notes
 
 ## Open questions about the spec
-- **May a report hold more than one range for every 200 steps?** Two things that must hold clash on
-  a few edits of plain tables on three fields: they're never incomplete, and all that's proved of
-  reports stays proved. That limit is proved, and allows 5 million ranges with the default budget.
-  But 100,000 slabs that are each shifted by half and pierced by a ban and two intended regions need
-  more, however they're divided up (tests/plain.tests has a shorter one). Here the limit stays, since
-  it keeps a runaway search to about 1 GB. Charging 50 steps would cover every such edit that we
-  found, and let a runaway take four times the memory.
+None.
 
 ## Rules that must always hold
 1. Every input whose outcome changes is in a complete report, and no other input is in any report.
@@ -22,13 +16,19 @@
 7. A region's conditions are accepted as an intended region, and match just its inputs.
 8. No call panics or runs forever.
 9. With the default budget, the edits of plain tables that README.md lists are never incomplete or
-   undecided. The exception is a report of more than about 3.8 million ranges (see the question).
+   undecided. The exception is a report of more than about 3.8 million ranges, because of rule 10.
+10. A report has at most one range for every 200 steps of its budget.
+11. Every input that a report lists belongs to exactly one line of its summary, and no other input to
+    any. Each line's count is exact, so the lines add up to the report's count.
+12. Every record's weight is counted exactly once: in its input's line, as unlisted, or as
+    impossible. The sums are exact, however large.
+13. A summary is marked complete exactly when its report is.
 
 ## Other rules
 - "No match" is an outcome of its own, which differs from every rule's. So an input that loses its
   only rule is reported. A list that has a default ends with a rule that has no conditions.
 - Another winner with the same outcome is no change.
-- The caller declares the possible inputs. Counts are of those, and not of real traffic.
+- The caller declares the possible inputs. Counts are of those, and only weights are of real traffic.
 - An outcome that isn't equal to itself, such as a NaN, always changes.
 - A range in a condition may reach past its field's ends. Only the possible inputs count.
 - A rule that no input can match, as with an empty `one_of` or two conditions that exclude each
@@ -40,9 +40,19 @@
   a comma, a square bracket, a double quote or a control character.
 - Changes are in the order of their old rule and then their new rule, with "no match" last.
 - One pair of rules may have several regions, and not always the fewest possible.
-- An example has the lowest integer and the earliest category of its region in each field.
+- A change's example has the lowest integer and the earliest category of its region in each field.
 - An empty list of intended regions allows no change. An intended region with no conditions allows all.
 - The budget counts steps, and not memory or time, so the same call always gives the same report.
   It covers the search, and not reading or indexing the rules, or writing out the regions it found.
 - Two outcomes are only compared if their rules share an input. That's charged the same whatever
   their size, so large outcomes make a step take longer.
+- A line by rules or by outcomes has the example of its first change. A line for a category or a
+  band has the lowest values that one of the regions has in it.
+- A summary takes a schema to be a region's own if it has the same fields, with the same values, all
+  in the same order. It needn't be the one that was passed to the comparison.
+- Starts that don't rise are refused even if they'd be ignored, and a negative weight even if its
+  record is impossible.
+- If a summary has several faults, the error names the first: the grouping's, then a region's, and
+  then a weight's.
+- A summary doesn't check a report that its caller has altered, apart from its regions' schemas. It
+  keeps that report's total, and a record in two overlapping regions counts in just one of them.

@@ -4,6 +4,8 @@
 // The integers from low to high, including both. There are none if low is above high.
 pub data Range { low: Int, high: Int }
 
+internal fn Range.has(self, value: Int) -> Bool { @low <= value <= @high }
+
 pub spec fn covered(ranges: [Range], value: Int) -> Bool {
   any range in ranges { range.low <= value <= range.high }
 }
@@ -65,6 +67,12 @@ pub fn IntSet.has(self, value: Int) -> Bool {
 
   at = @ranges.partition_point(range => range.high < value)
   @ranges.get(at) is some(range) and range.low <= value
+}
+
+// Whether the set has a value in the range. Unlike `overlaps`, it doesn't go through the whole set.
+pub fn IntSet.meets(self, range: Range) -> Bool {
+  at = @ranges.partition_point(mine => mine.high < range.low)
+  @ranges.get(at) is some(mine) and max(mine.low, range.low) <= range.high
 }
 
 pub fn IntSet.intersection(self, other: IntSet) -> IntSet {

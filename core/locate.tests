@@ -1,0 +1,60 @@
+import random { Rng }
+import ./helpers { Shape, all_points, block_of }
+import ./int_set { IntSet }
+
+fn expect_located(points: [Point?], blocks: [Block]) {
+  var borrowed = List<read Block>()
+  for block in blocks { borrowed.push(block) }
+  found = locate(points, borrowed)
+  expect found.size == points.size
+  for at, given in points {
+    match found[at] {
+      some(block) => expect given is some(point) and blocks[block].has(point)
+      none => expect not (given is some(point) and blocks.any(block => block.has(point)))
+    }
+  }
+}
+
+// Cuts a cube into blocks whose sides have several ranges, and leaves some of them out.
+fn scattered_blocks(edit rng: Rng, fields: Size) -> List<Block> {
+  side = IntSet.of([Range { low: 0, high: 29 }])
+  var blocks: List<Block> = [Block { sides: List.filled(fields, side) }]
+  for _ in 0..150 {
+    (at, field, low) = (rng.below(blocks.size), rng.below(fields), rng.below(30))
+    values = IntSet.of([Range { low, high: low + rng.below(10) }])
+    var inside = copy blocks[at]
+    inside.restrict(field, values)
+    blocks[at].exclude(field, values)
+    if rng.below(8) > 0 { blocks.push(inside) }
+  }
+
+  blocks
+}
+
+type Fields = Int where 1 <= it <= 4
+type Spread = Int where 1 <= it <= 32
+
+test "a point is found in the block that has it" (seed: u32, fields: Fields, spread: Spread) {
+  var rng = random.new(seed), points = List<Point?>()
+  for _ in 0..300 {
+    point = List.filled_by(fields, _ => 30 - rng.below(spread))
+    points.push(if rng.below(10) > 0 { point } else { none })
+  }
+
+  expect_located(points, scattered_blocks(edit rng, fields))
+}
+
+test "where blocks overlap, a point is found in one of them" (shapes: List<Shape>) {
+  points = all_points().flat_map(point => List.filled(10, some(point)))
+  expect_located(points, shapes.flat_map(shape => List.filled(10, block_of(shape))))
+}
+
+test "points may have no fields, or lie at the ends of Int" {
+  expect_located(List.filled(20, some(Point())), List.filled(20, Block { sides: [] }))
+
+  ends =
+    List.filled_by(20, n => if n < 10 { Int.min_value() + n } else { Int.max_value() - n % 10 })
+  crowd = List.filled(50, each(Int.min_value(), Int.max_value()))
+  blocks = ends.map(end => Block { sides: [IntSet.of([Range { low: end, high: end }])] })
+  expect_located((ends + crowd).map(end => some(List.filled(1, end))), blocks)
+}

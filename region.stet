@@ -15,6 +15,19 @@ pub Region is Equal
 // Whether the region is a set of this schema's inputs.
 pub spec fn Region.is_of(self, schema: Schema) -> Bool { identical(@schema, schema) }
 
+// The fingerprints settle this. The sides are checked too, since a proof can't rely on a hash.
+fn Region.suits(self, schema: Schema) -> Bool {
+  if @schema.fingerprint != schema.fingerprint or @block.sides.size != schema.axes.size {
+    return false
+  }
+
+  for at, axis in schema.axes.value {
+    if not @block.sides[at].is_within(axis.codes) { return false }
+  }
+
+  true
+}
+
 pub spec fn Region.holds(self, input: Input) -> Bool {
   every at, axis in @schema.axes.value {
     input.get(axis.field.name) is some(value)

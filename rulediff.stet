@@ -20,6 +20,7 @@ part schema, conditions, region, report, meaning, census
 
 import big { Nat }
 import json
+import sha256
 import ./core/block { Block, Point }
 import ./core/budget { Budget, has_run_out }
 import ./core/carve { looks_taken }

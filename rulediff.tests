@@ -75,3 +75,25 @@ test "a description leaves out whole fields, and takes the shorter list of categ
   expect "{region_of([one_of("zone", ["home"]), weights])}"
     == "grams in [1 to 4, 9] and zone in [home]"
 }
+
+test "a region suits a schema with the same fields and values, in the same order" {
+  zones: List<Text> = ["home", "europe", "asia", "america"]
+  (grams, zone) = (integer_field("grams", 1, 30_000), category_field("zone", zones))
+  region = region_of([at_most("grams", 3), one_of("zone", ["europe"])])
+  expect region.suits(Schema.new([grams, zone]))
+  expect region.suits(Schema.new([grams, category_field("zone", zones + zones)]))
+
+  others: List<List<Field>> = [
+    [grams],
+    [zone, grams],
+    [grams, zone, integer_field("till", 0, 0)],
+    [integer_field("grams", 1, 29_999), zone],
+    [integer_field("grams", 0, 30_000), zone],
+    [integer_field("gram", 1, 30_000), zone],
+    [grams, integer_field("zone", 0, 3)],
+    [grams, category_field("zone", zones.reversed())],
+    [grams, category_field("zone", ["home", "europe", "asi", "aamerica"])],
+  ]
+
+  for fields in others { expect not region.suits(Schema.new(fields)) }
+}

@@ -65,7 +65,7 @@ SchemaError is Shown {
 }
 
 // The fields of an input. Every combination of their values is a possible input.
-pub type Schema { axes: Frozen<List<Axis>> }
+pub type Schema { axes: Frozen<List<Axis>>, fingerprint: [u8; 32] }
   claim every j in 0..@axes.size {
     every i in 0..j { @axes[i].field.name != @axes[j].field.name }
   }
@@ -109,7 +109,27 @@ pub fn Schema.new(fields: [Field]) -> Schema fails SchemaError {
     axes.push(axis)
   }
 
-  Schema { axes: Frozen.of(axes) }
+  fingerprint = fingerprint_of(axes)
+  Schema { axes: Frozen.of(axes), fingerprint }
+}
+
+// A hash of the fields and their values, in order. `==` goes through every category even if two
+// schemas share their axes, which is too slow to do for each region of a report.
+fn fingerprint_of(axes: [Axis]) -> [u8; 32] {
+  var spelling = List<u8>()
+  for axis in axes {
+    spell(edit spelling, axis.field.name)
+    spelling.put_le64(u64(axis.names.size))
+    for name in axis.names { spell(edit spelling, name) }
+    if axis.field.domain is :integers(range) { spell(edit spelling, "{range.low} {range.high}") }
+  }
+
+  sha256.sha256(spelling)
+}
+
+fn spell(edit spelling: List<u8>, text: Str) {
+  spelling.put_le64(u64(text.size))
+  spelling.extend(text)
 }
 
 pub spec fn Schema.field_count(self) -> Int { @axes.size }

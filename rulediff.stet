@@ -16,7 +16,7 @@ pub module
 must not panic
 must terminate
 
-part schema, conditions, region, report, meaning, census
+part schema, conditions, region, report, summary, traffic, meaning, census
 
 import big { Nat }
 import json
@@ -26,6 +26,7 @@ import ./core/budget { Budget, has_run_out }
 import ./core/carve { looks_taken }
 import ./core/counting
 import ./core/int_set { IntSet }
+import ./core/locate
 import ./core/search { Found, Piece, Row, pairs_tried }
 
 // The steps that a comparison may take, unless its caller says otherwise. A step is about one look

@@ -1,0 +1,154 @@
+// Worked examples of summaries. A line is written as "group: count, weight, first record".
+import rulediff {
+  Change, Findings, Input, Record, Report, Rule, Schema, Summary, Totals, Transition, Value, Winner,
+  at_least, at_most, category_field, compare, integer_field, one_of, summarize_by_rules,
+}
+
+fn fares(oldest: Int = 120) -> Schema {
+  Schema.new([
+    integer_field("age", 0, oldest),
+    category_field("day", ["weekday", "saturday", "sunday"]),
+  ])
+}
+
+// The rules all have the same name, so only their positions tell them apart.
+fn old_fares() -> List<Rule<Int>> {
+  [
+    Rule { when: [at_most("age", 11)], outcome: 5 },
+    Rule { when: [at_least("age", 65)], outcome: 5 },
+    Rule { when: [one_of("day", ["sunday"])], outcome: 9 },
+    Rule { outcome: 12 },
+  ]
+}
+
+fn new_fares() -> List<Rule<Int>> {
+  [
+    Rule { when: [one_of("day", ["sunday"])], outcome: 9 },
+    Rule { when: [at_most("age", 15)], outcome: 5 },
+    Rule { when: [at_least("age", 65)], outcome: 5 },
+    Rule { when: [at_most("age", 59)], outcome: 12 },
+  ]
+}
+
+fn report() -> Report<Int> { compare(fares(), old_fares(), new_fares()) }
+
+fn trip(age: Int, day: Str) -> Input {
+  Map.of_pairs([("age", Value.integer(age)), ("day", Value.category(day))])
+}
+
+fn sale(age: Int, day: Str, weight: Int) -> Record { Record { input: trip(age, day), weight } }
+
+fn sales() -> List<Record> {
+  [
+    sale(30, "weekday", 500),
+    sale(12, "saturday", 40),
+    sale(11, "sunday", 25),
+    sale(70, "sunday", 20),
+    sale(12, "saturday", 2),
+    sale(130, "sunday", 7),
+    sale(12, "sunday", 9),
+  ]
+}
+
+const all_sales = "complete: 86 inputs, 87 listed, 509 unlisted, 7 impossible at [5]"
+
+fn written<Group: Owned + Copy>(summary: Summary<Group>, name: fn(Group) -> Text) -> List<Text> {
+  (mark, totals) = match summary {
+    :complete(all) => ("complete", all)
+    :incomplete(part) => ("incomplete", part)
+  }
+
+  var texts = totals.lines.map(line => {
+    first = line.first_record.map(at => "record {at}") else "none"
+    "{name(line.group)}: {line.count}, {line.weight}, {first}"
+  })
+
+  traffic = totals.traffic
+  texts.push(
+    "{mark}: {totals.count} inputs, {traffic.listed} listed, {traffic.unlisted} unlisted, "
+      + "{traffic.impossible} impossible at {traffic.impossible_records}"
+  )
+  texts
+}
+
+fn from_to(before: Int?, after: Int?) -> Text {
+  [before, after].map(side => side.map(number => "{number}") else "no match").join(" to ")
+}
+
+fn by_rules(found: Report<Int>, traffic: [Record]) -> List<Text> {
+  written(
+    summarize_by_rules(fares(), found, traffic),
+    rules => from_to(rules.before?.index, rules.after?.index),
+  )
+}
+
+test "by rules, the heaviest line comes first" {
+  expect by_rules(report(), sales()) == [
+    "3 to 1: 8, 42, record 1",
+    "0 to 0: 12, 25, record 2",
+    "1 to 0: 56, 20, record 3",
+    "3 to no match: 10, 0, none",
+    all_sales,
+  ]
+
+  :complete(totals) = summarize_by_rules(fares(), report()) else panic("the report is complete")
+  expect totals.lines[0].group.before == Winner { index: 1, name: "", outcome: 5 }
+  expect totals.lines[0].example == trip(65, "sunday")
+}
+
+test "impossible records are set apart, extra fields are ignored, and a weight may be 0" {
+  var traffic: List<Record> = [
+    sale(5, "sunday", 1),
+    sale(5, "Sunday", 2),
+    sale(5, "sunday", 4),
+    sale(60, "weekday", 0),
+    sale(5, "sunday", 8),
+  ]
+  traffic[0].input.swap_remove("day")
+  traffic[2].input["age"] = :category("5")
+  traffic[4].input["till"] = :integer(3)
+  expect by_rules(report(), traffic) == [
+    "0 to 0: 12, 8, record 4",
+    "1 to 0: 56, 0, none",
+    "3 to no match: 10, 0, record 3",
+    "3 to 1: 8, 0, none",
+    "complete: 86 inputs, 8 listed, 0 unlisted, 7 impossible at [0, 1, 2]",
+  ]
+}
+
+test "the summary of an incomplete report is incomplete" {
+  expect by_rules(compare(fares(), old_fares(), new_fares(), budget: 0), sales())
+    == ["incomplete: 0 inputs, 0 listed, 596 unlisted, 7 impossible at [5]"]
+}
+
+fn no_changes() -> Report<Int> { compare(fares(), old_fares(), old_fares()) }
+
+test "a negative weight is refused, even if its record is impossible" {
+  var traffic = sales()
+  at = each(3, 5)
+  traffic[at].weight = -1
+  traffic[6].weight = Int.min_value()
+  expect summarize_by_rules(fares(), each(report(), no_changes()), traffic) fails :negative_weight(
+    named
+  ) and named == at
+}
+
+fn findings(whole: Report<Int>) -> Findings<Int> {
+  :complete(found) = whole else panic("the budget is ample")
+  found
+}
+
+test "a region from a different schema is refused, wherever it is in the report" {
+  expect summarize_by_rules(fares(each(99, 121)), report()) fails :foreign_region(0)
+
+  var mixed = findings(report())
+  mixed.changes[2] = findings(compare(fares(99), old_fares(), new_fares())).changes[2]
+  expect summarize_by_rules(fares(), Report.complete(mixed)) fails :foreign_region(2)
+}
+
+test "a record counts once even if a caller lists its region twice" {
+  var doubled = findings(report())
+  doubled.changes.push(doubled.changes[0])
+  texts = by_rules(:complete(doubled), sales())
+  expect texts[1] == "0 to 0: 24, 25, record 2" and texts[4] == all_sales
+}

@@ -46,13 +46,45 @@ pub fn summarize_by_rules<Outcome: Owned + Copy>(
   report: Report<Outcome>,
   traffic: [Record] = [],
 ) -> Summary<Transition<Winner<Outcome>>> fails SummaryError {
-  changes = report.found().changes
-  placements = place(schema, checked_blocks(schema, changes), traffic)
-  (lines, owners) = gather(
-    changes,
+  summarize_by_key(
+    schema,
+    report,
+    traffic,
     change => (change.before?.index, change.after?.index),
     change => Transition { before: change.before, after: change.after },
   )
+}
+
+// Has a line for each pair of outcomes, which have to be of a type that can be a Map's key. Ties
+// keep the report's order.
+pub fn summarize_by_outcomes<Outcome: Owned + Copy + Key>(
+  schema: Schema,
+  report: Report<Outcome>,
+  traffic: [Record] = [],
+) -> Summary<Transition<Outcome>> fails SummaryError {
+  summarize_by_key(
+    schema,
+    report,
+    traffic,
+    change => change.outcomes(),
+    change => change.outcomes(),
+  )
+}
+
+fn Change.outcomes<Outcome: Owned + Copy>(self) -> Transition<Outcome> {
+  Transition { before: @before.map(rule => rule.outcome), after: @after.map(rule => rule.outcome) }
+}
+
+fn summarize_by_key<Outcome: Owned, K: Key + Copy + Owned, Group: Owned>(
+  schema: Schema,
+  report: Report<Outcome>,
+  traffic: [Record],
+  key_of: fn(Change<Outcome>) -> K,
+  group_of: fn(Change<Outcome>) -> Group,
+) -> Summary<Group> {
+  changes = report.found().changes
+  placements = place(schema, checked_blocks(schema, changes), traffic)
+  (lines, owners) = gather(changes, key_of, group_of)
   summary_of(report, lines, traffic, placements, lines_by_region(placements, owners))
 }
 

@@ -1,7 +1,8 @@
 // Worked examples of summaries. A line is written as "group: count, weight, first record".
 import rulediff {
   Change, Findings, Input, Record, Report, Rule, Schema, Summary, Totals, Transition, Value, Winner,
-  at_least, at_most, category_field, compare, integer_field, one_of, summarize_by_rules,
+  at_least, at_most, category_field, compare, integer_field, one_of, summarize_by_outcomes,
+  summarize_by_rules,
 }
 
 fn fares(oldest: Int = 120) -> Schema {
@@ -51,6 +52,7 @@ fn sales() -> List<Record> {
 }
 
 const all_sales = "complete: 86 inputs, 87 listed, 509 unlisted, 7 impossible at [5]"
+const no_sales = "complete: 86 inputs, 0 listed, 0 unlisted, 0 impossible at []"
 
 fn written<Group: Owned + Copy>(summary: Summary<Group>, name: fn(Group) -> Text) -> List<Text> {
   (mark, totals) = match summary {
@@ -151,4 +153,38 @@ test "a record counts once even if a caller lists its region twice" {
   doubled.changes.push(doubled.changes[0])
   texts = by_rules(:complete(doubled), sales())
   expect texts[1] == "0 to 0: 24, 25, record 2" and texts[4] == all_sales
+}
+
+fn by_outcomes(traffic: [Record]) -> List<Text> {
+  written(
+    summarize_by_outcomes(fares(), report(), traffic),
+    fare => from_to(fare.before, fare.after),
+  )
+}
+
+test "by outcomes, rules with the same outcomes share a line" {
+  expect by_outcomes(sales()) == [
+    "5 to 9: 68, 45, record 2",
+    "12 to 5: 8, 42, record 1",
+    "12 to no match: 10, 0, none",
+    all_sales,
+  ]
+  expect by_outcomes([])
+    == ["5 to 9: 68, 0, none", "12 to no match: 10, 0, none", "12 to 5: 8, 0, none", no_sales]
+}
+
+test "an outcome of none has another line than no match does" {
+  before = [Rule<Int?> { when: [at_most("age", 0)], outcome: none }]
+  found = compare(fares(), before, [Rule<Int?> { outcome: 1 }])
+  expect written(summarize_by_outcomes(fares(), found), fare => match fare.before {
+    some(some(_)) => "a fare"
+    some(none) => "no fare"
+    none => "no match"
+  })[..2] == ["no match: 360, 0, none", "no fare: 3, 0, none"]
+}
+
+test "by rules, an outcome needn't be a key, or even equal to itself" {
+  rules = [Rule { outcome: 0.0 / 0.0 }]
+  expect summarize_by_rules(fares(), compare(fares(), rules, rules)) is :complete(totals)
+    and totals.lines.map(line => "{line.count}") == ["363"]
 }

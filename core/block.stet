@@ -119,6 +119,18 @@ pub fn Block.count(self) -> Nat {
   product
 }
 
+// The number of points that have any one of the block's values in a field.
+pub fn Block.cross_section(self, field: Size) -> Nat {
+  var product = Nat.from_u64(1)
+  for at, side in @sides {
+    if at != field {
+      product = product.mul(big.Integer.from_i128(side.count()).magnitude)
+    }
+  }
+
+  product
+}
+
 // The number of ranges that describe the block. Its memory, and the time of each operation on it,
 // are in proportion to this. An empty side counts as one, since it has to be looked at too.
 pub fn Block.weight(self) -> i128 {

@@ -21,6 +21,7 @@ part schema, conditions, region, report, summary, traffic, meaning, census
 import big { Nat }
 import json
 import sha256
+import ./core/bands { Share, shares_of }
 import ./core/block { Block, Point }
 import ./core/budget { Budget, has_run_out }
 import ./core/carve { looks_taken }

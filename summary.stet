@@ -28,12 +28,23 @@ pub type Summary<Group: Owned> = complete(Totals<Group>) | incomplete(Totals<Gro
 // The old and new winners, or outcomes. Either is none if no rule of that list matches.
 pub data Transition<T: Owned> { before: T?, after: T? }
 
-// A number is a position, from 0, among the report's changes or the records.
-pub type SummaryError = foreign_region(Size) | negative_weight(Size)
+// Each has the field's name, or a position from 0 among the starts, the changes or the records.
+pub type SummaryError =
+  | unknown_field(Text)
+  | not_an_integer_field(Text)
+  | not_a_category_field(Text)
+  | start_not_rising(Size)
+  | foreign_region(Size)
+  | negative_weight(Size)
 
 SummaryError is Shown {
   fn text(self) -> Text {
     match self {
+      :unknown_field(name) => "there's no field named {name_text(name)}"
+      :not_an_integer_field(name) => "{name_text(name)} is a category field, so it has no bands"
+      :not_a_category_field(name) =>
+        "{name_text(name)} is an integer field, so it has no categories"
+      :start_not_rising(at) => "the start at index {at} isn't above the one before it"
       :foreign_region(at) => "the region at index {at} is from a different schema"
       :negative_weight(at) => "the record at index {at} has a negative weight"
     }
@@ -71,6 +82,38 @@ pub fn summarize_by_outcomes<Outcome: Owned + Copy + Key>(
   )
 }
 
+// Has a line for each of a field's categories. Ties keep the field's order.
+pub fn summarize_by_category<Outcome: Owned>(
+  schema: Schema,
+  report: Report<Outcome>,
+  field: Str,
+  traffic: [Record] = [],
+) -> Summary<Text> fails SummaryError {
+  at = schema.position_of(field) else fail :unknown_field(field)
+  axis = schema.axes[at]
+  if axis.field.domain is not :categories(_) { fail :not_a_category_field(field) }
+  bands = List.filled_by(axis.names.size, code => Range { low: code, high: code })
+  match summarize_by_field(schema, report, traffic, at, bands) {
+    :complete(totals) => :complete(with_names(totals, axis.names))
+    :incomplete(totals) => :incomplete(with_names(totals, axis.names))
+  }
+}
+
+// Has a line for each band of an integer field. The starts have to rise. The first band begins at
+// the field's lowest value, and a start that isn't above that, or is above its highest, is ignored.
+// Ties keep the bands' order.
+pub fn summarize_by_bands<Outcome: Owned>(
+  schema: Schema,
+  report: Report<Outcome>,
+  field: Str,
+  starts: [Int],
+  traffic: [Record] = [],
+) -> Summary<Range> fails SummaryError {
+  at = schema.position_of(field) else fail :unknown_field(field)
+  :integers(whole) = schema.axes[at].field.domain else fail :not_an_integer_field(field)
+  summarize_by_field(schema, report, traffic, at, bands_from(whole, starts))
+}
+
 fn Change.outcomes<Outcome: Owned + Copy>(self) -> Transition<Outcome> {
   Transition { before: @before.map(rule => rule.outcome), after: @after.map(rule => rule.outcome) }
 }
@@ -86,6 +129,58 @@ fn summarize_by_key<Outcome: Owned, K: Key + Copy + Owned, Group: Owned>(
   placements = place(schema, checked_blocks(schema, changes), traffic)
   (lines, owners) = gather(changes, key_of, group_of)
   summary_of(report, lines, traffic, placements, lines_by_region(placements, owners))
+}
+
+fn summarize_by_field<Outcome: Owned>(
+  schema: Schema,
+  report: Report<Outcome>,
+  traffic: [Record],
+  field: Size,
+  bands: [Range],
+) -> Summary<Range> {
+  blocks = checked_blocks(schema, report.found().changes)
+  placements = place(schema, blocks, traffic)
+  shares = shares_of(blocks, field, bands)
+  summary_of(
+    report,
+    lines_of(schema, shares),
+    traffic,
+    placements,
+    lines_by_band(placements, field, shares),
+  )
+}
+
+fn bands_from(whole: Range, starts: [Int]) -> List<Range> fails SummaryError {
+  var bands = List<Range>(), low = whole.low
+  for at, start in starts {
+    if at > 0 and start <= starts[at - 1] { fail :start_not_rising(at) }
+    if whole.low < start <= whole.high {
+      bands.push(Range { low, high: start - 1 })
+      low = start
+    }
+  }
+
+  bands.push(Range { low, high: whole.high })
+  bands
+}
+
+fn lines_of(schema: Schema, shares: [Share]) -> List<Line<Range>> {
+  shares.map(share => Line {
+    group: share.band,
+    count: share.count,
+    example: schema.input_at(share.example),
+  })
+}
+
+// Each band is one category's code.
+fn with_names(take totals: Totals<Range>, names: [Text]) -> Totals<Text> {
+  var lines = List<Line<Text>>()
+  for line in take totals.lines {
+    Line { group, count, example, weight, first_record } = take line
+    lines.push(Line<Text> { group: names[group.low], count, example, weight, first_record })
+  }
+
+  Totals { lines, count: totals.count, traffic: totals.traffic }
 }
 
 fn Report.found(self) -> read Findings<Outcome> {

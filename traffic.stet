@@ -25,6 +25,14 @@ fn lines_by_region(placements: [Placement], owners: [Size]) -> List<Size?> {
   })
 }
 
+// Each listed record's line, where there's one for each share.
+fn lines_by_band(placements: [Placement], field: Size, shares: [Share]) -> List<Size?> {
+  placements.map(placement => {
+    :listed(_, point) = placement else return none
+    Size(shares.partition_point(share => share.band.high < point[field]))
+  })
+}
+
 // The traffic of a line that has some. No list is long enough for its weights to overflow an i128.
 type Load { weight: i128, first_record: Size }
 

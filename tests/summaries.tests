@@ -1,8 +1,8 @@
 // Worked examples of summaries. A line is written as "group: count, weight, first record".
 import rulediff {
-  Change, Findings, Input, Record, Report, Rule, Schema, Summary, Totals, Transition, Value, Winner,
-  at_least, at_most, category_field, compare, integer_field, one_of, summarize_by_outcomes,
-  summarize_by_rules,
+  Change, Findings, Input, Range, Record, Report, Rule, Schema, Summary, SummaryError, Totals,
+  Transition, Value, Winner, at_least, at_most, category_field, check_edit, compare, integer_field,
+  one_of, summarize_by_bands, summarize_by_category, summarize_by_outcomes, summarize_by_rules,
 }
 
 fn fares(oldest: Int = 120) -> Schema {
@@ -187,4 +187,89 @@ test "by rules, an outcome needn't be a key, or even equal to itself" {
   rules = [Rule { outcome: 0.0 / 0.0 }]
   expect summarize_by_rules(fares(), compare(fares(), rules, rules)) is :complete(totals)
     and totals.lines.map(line => "{line.count}") == ["363"]
+}
+
+fn by_day(found: Report<Int>, traffic: [Record]) -> List<Text> {
+  written(summarize_by_category(fares(), found, "day", traffic), day => day)
+}
+
+test "by category, a region is shared out, and ties keep the field's order" {
+  expect by_day(report(), sales())
+    == ["sunday: 68, 45, record 2", "saturday: 9, 42, record 1", "weekday: 9, 0, none", all_sales]
+  expect by_day(report(), [])
+    == ["sunday: 68, 0, none", "weekday: 9, 0, none", "saturday: 9, 0, none", no_sales]
+}
+
+fn ends(band: Range) -> Text { "{band.low} to {band.high}" }
+
+test "by bands, starts outside the field are ignored, and an empty band is left out" {
+  expect written(
+    summarize_by_bands(fares(), report(), "age", [0, 12, 18, 60, 63, 200], sales()),
+    ends,
+  )
+    == [
+      "12 to 17: 8, 42, record 1",
+      "0 to 11: 12, 25, record 2",
+      "63 to 120: 60, 20, record 3",
+      "60 to 62: 6, 0, none",
+      all_sales,
+    ]
+}
+
+test "what an edit was meant to change is unlisted in the summary of what escapes" {
+  :escapes(escaped) = check_edit(fares(), old_fares(), new_fares(), [[one_of("day", ["sunday"])]])
+    else panic("it should escape")
+  expect by_day(escaped, sales()) == [
+    "saturday: 9, 42, record 1",
+    "weekday: 9, 0, none",
+    "complete: 18 inputs, 42 listed, 554 unlisted, 7 impossible at [5]",
+  ]
+  expect by_day(compare(fares(), old_fares(), new_fares(), budget: 0), sales())
+    == ["incomplete: 0 inputs, 0 listed, 596 unlisted, 7 impossible at [5]"]
+}
+
+test "counts and weights are exact past 64 bits, and a band may start at either end of Int" {
+  (lowest, highest) = (Int.min_value(), Int.max_value())
+  schema = Schema.new(["a", "b"].map(name => integer_field(name, lowest, highest)))
+  found = compare(schema, [], [Rule { outcome: 1 }])
+  origin: Input = Map.of_pairs([("a", Value.integer(0)), ("b", Value.integer(0))])
+  traffic = List.filled(3, Record { input: origin, weight: highest })
+  (half, weight) = ("170141183460469231731687303715884105728", "27670116110564327421")
+  all = "complete: 340282366920938463463374607431768211456 inputs, {weight} listed, 0 unlisted, "
+    + "0 impossible at []"
+  expect written(summarize_by_bands(schema, found, "a", [0], traffic), ends)
+    == ["0 to {highest}: {half}, {weight}, record 0", "{lowest} to -1: {half}, 0, none", all]
+  expect written(summarize_by_bands(schema, found, "a", [lowest, highest], traffic), ends) == [
+    "{lowest} to {highest - 1}: 340282366920938463444927863358058659840, {weight}, record 0",
+    "{highest} to {highest}: 18446744073709551616, 0, none",
+    all,
+  ]
+}
+
+test "a bad grouping is refused, even if the report has no changes" {
+  (schema, found) = (fares(), each(report(), no_changes()))
+  expect summarize_by_category(schema, found, "colour") fails :unknown_field("colour")
+  expect summarize_by_bands(schema, found, "colour", []) fails :unknown_field("colour")
+  expect summarize_by_bands(schema, found, "day", []) fails :not_an_integer_field("day")
+  expect summarize_by_category(schema, found, "age") fails :not_a_category_field("age")
+  expect summarize_by_bands(schema, found, "age", [18, 18]) fails :start_not_rising(1)
+  expect summarize_by_bands(schema, found, "age", [18, 300, 200]) fails :start_not_rising(2)
+}
+
+test "the grouping is checked first, then the regions, and then the weights" {
+  refund = [sale(5, "sunday", -1)]
+  expect summarize_by_bands(fares(99), report(), "age", [1, 0], refund) fails :start_not_rising(1)
+  expect summarize_by_bands(fares(99), report(), "age", [], refund) fails :foreign_region(0)
+  expect summarize_by_category(fares(), report(), "day", refund) fails :negative_weight(0)
+}
+
+fn message(error: SummaryError) -> Text { "{error}" }
+
+test message {
+  :unknown_field("a b")        => `there's no field named "a b"`
+  :not_an_integer_field("day") => "day is a category field, so it has no bands"
+  :not_a_category_field("age") => "age is an integer field, so it has no categories"
+  :start_not_rising(1)         => "the start at index 1 isn't above the one before it"
+  :foreign_region(0)           => "the region at index 0 is from a different schema"
+  :negative_weight(3)          => "the record at index 3 has a negative weight"
 }

@@ -1,7 +1,9 @@
-// Compares reports with what's found by running both lists on every input of a small schema.
+// Compares reports and summaries with what's found by running both lists on every input of a small
+// schema.
 import rulediff {
-  Condition, Findings, Input, Range, Report, Rule, Schema, Value, Winner, category_field,
-  check_edit, compare, in_ranges, integer_field, none_of, one_of,
+  Condition, Findings, Input, Range, Record, Report, Rule, Schema, Summary, Transition, Value,
+  Winner, category_field, check_edit, compare, in_ranges, integer_field, none_of, one_of,
+  summarize_by_bands, summarize_by_category, summarize_by_outcomes, summarize_by_rules,
 }
 
 // x and y are from -2 to 2, so a range can also reach past them, or miss them.
@@ -220,4 +222,142 @@ test "a check that's cut short is never wrong" (before: Lines, after: Lines, reg
     expect budget < 1_000_000
     budget = budget * 3 + 1
   }
+}
+
+// Summaries.
+
+// A visit with an x or a y of -3 or 3 is impossible. Weights are small, so that lines often tie.
+data Visit { x: End, y: End, color: Color, weight: Price }
+
+fn Visit.case(self) -> Case { Case { x: @x, y: @y, color: @color } }
+
+// `groups` has at least the groups of the listed cases, first in the order that ties keep.
+fn expect_summary<Group: Owned + Copy + Equal>(
+  summary: Summary<Group>,
+  report: Report<Int>,
+  listed: [Case],
+  visits: [Visit],
+  groups: [Group],
+  group_of: fn(Case) -> Group,
+) {
+  var expected = List<(Group, Int, Int, Int?)>()
+  for group in groups {
+    cases = listed.filter(case => group_of(case) == group)
+    first: Int? = visits.find_where(visit => cases.has(visit.case()))
+    if not cases.is_empty() {
+      expected.push_unique((group, cases.size, weight_in(cases, visits), first))
+    }
+  }
+
+  expected.sort_by(((_, count, weight, _)) => (-weight, -count))
+  totals = match summary {
+    :complete(all) | :incomplete(all) => all
+  }
+
+  expect (summary is :complete(_)) == (report is :complete(_))
+  expect totals.lines.size == expected.size and "{totals.count}" == "{listed.size}"
+  for at, (group, count, weight, first) in expected {
+    line = totals.lines[at]
+    expect line.group == group and "{line.count} {line.weight}" == "{count} {weight}"
+    expect line.first_record == first
+    expect listed.any(case => input_of(case) == line.example and group_of(case) == group)
+  }
+
+  (possible, traffic) = (all_cases(), totals.traffic)
+  impossible =
+    List.filled_by(visits.size, at => Size(at)).filter(at => not possible.has(visits[at].case()))
+  expect "{traffic.listed}" == "{weight_in(listed, visits)}"
+  expect "{traffic.unlisted}" == "{weight_in(possible, visits) - weight_in(listed, visits)}"
+  expect "{traffic.impossible}" == "{impossible.sum(at => Int(visits[at].weight))}"
+  expect traffic.impossible_records == impossible
+}
+
+fn weight_in(cases: [Case], visits: [Visit]) -> Int {
+  visits.filter(visit => cases.has(visit.case())).sum(visit => Int(visit.weight))
+}
+
+// Widens a band from one value, until it comes to a start or to the field's end.
+fn band_around(value: Int, starts: [Int]) -> Range {
+  var band = Range { low: value, high: value }
+  while band.low > -2 and not starts.has(band.low) { band.low -= 1 }
+  while band.high < 2 and not starts.has(band.high + 1) { band.high += 1 }
+  band
+}
+
+fn expect_summaries(
+  report: Report<Int>,
+  before: [Line],
+  after: [Line],
+  visits: [Visit],
+  starts: [Int],
+) {
+  found = match report {
+    :complete(all) | :incomplete(all) => all
+  }
+
+  listed = checked_cases(found, before, after)
+  traffic = visits.map(visit => Record { input: input_of(visit.case()), weight: visit.weight })
+  expect_summary(
+    summarize_by_rules(schema(), report, traffic),
+    report,
+    listed,
+    visits,
+    found.changes.map(change => Transition { before: change.before, after: change.after }),
+    case => Transition { before: winner(before, case), after: winner(after, case) },
+  )
+  expect_summary(
+    summarize_by_outcomes(schema(), report, traffic),
+    report,
+    listed,
+    visits,
+    found.changes.map(change => Transition {
+      before: change.before?.outcome,
+      after: change.after?.outcome,
+    }),
+    case => Transition {
+      before: winner(before, case)?.outcome,
+      after: winner(after, case)?.outcome,
+    },
+  )
+  expect_summary(
+    summarize_by_category(schema(), report, "color", traffic),
+    report,
+    listed,
+    visits,
+    Color.all.map(color => "{color.name}"),
+    case => "{case.color.name}",
+  )
+  for field in ["x", "y"] {
+    expect_summary(
+      summarize_by_bands(schema(), report, field, starts, traffic),
+      report,
+      listed,
+      visits,
+      [-2, -1, 0, 1, 2].map(value => band_around(value, starts)),
+      case => band_around(if field == "x" { case.x } else { case.y }, starts),
+    )
+  }
+}
+
+type ShortBudget = Int where 0 <= it <= 5_000
+
+test "summaries of a whole report, of one that's cut short, and of what escapes" (
+  before: Lines,
+  after: Lines,
+  region: Clauses,
+  visits: List<Visit>,
+  ends: Set<End>,
+  budget: ShortBudget,
+) {
+  (old_rules, new_rules) = (rules_of(before), rules_of(after))
+  var reports: List<Report<Int>> = [
+    compare(schema(), old_rules, new_rules),
+    compare(schema(), old_rules, new_rules, budget),
+  ]
+  if check_edit(schema(), old_rules, new_rules, [conditions_of(region)]) is :escapes(escaped) {
+    reports.push(escaped)
+  }
+
+  starts = ends.map(end => Int(end)).sorted()
+  for report in reports { expect_summaries(report, before, after, visits, starts) }
 }

@@ -1,0 +1,139 @@
+// Sums up the 100,000 regions of repriced tables, with 500,000 records.
+import rulediff {
+  Line, Range, Record, Rule, Schema, Summary, Totals, Value, between, category_field, compare,
+  integer_field, summarize_by_bands, summarize_by_category, summarize_by_outcomes,
+  summarize_by_rules,
+}
+import ./plain { Edit, Layout, Plan }
+
+const size = 100_000
+
+// A summary takes about a second. Any step that goes through all pairs takes minutes.
+const time_limit = 30s
+
+data Unmet { expectation: Text }
+
+fn check(expectation: Str, is_met: Bool) {
+  if not is_met { fail Unmet { expectation } }
+}
+
+fn parcels() -> Schema {
+  Schema.new([
+    integer_field("zone", 1, 500),
+    integer_field("grams", 1, 200_000),
+    category_field("item", List.filled_by(size, n => "c{n}")),
+  ])
+}
+
+fn price(rule: Int) -> Int { 1_000 * (1 + rule / 200) + 1 + rule % 200 }
+
+fn prices(rise: Int) -> List<Rule<Int>> {
+  List.filled_by(size, n => {
+    (z, b) = (1 + n / 200, 1 + n % 200)
+    Rule<Int> {
+      when: [between("zone", z, z), between("grams", 1_000 * b - 999, 1_000 * b)],
+      outcome: price(n) + rise,
+    }
+  })
+}
+
+fn order(k: Int) -> Record {
+  input = Map<Text, Value>.of_pairs([
+    ("zone", Value.integer(k % 500 + 1)),
+    ("grams", Value.integer(200 * (k / 500) + 1)),
+    ("item", Value.category("c{k % size}")),
+  ])
+  Record { input, weight: 1 }
+}
+
+fn first_order(rule: Int) -> Int { 2_500 * (rule % 200) + rule / 200 }
+
+fn timed<Group: Owned, E>(title: Str, summarize: fn() -> Summary<Group> fails E) -> Totals<Group> {
+  start = Clock.monotonic()
+  :complete(totals) = summarize() else fail Unmet { expectation: "{title}: a complete summary" }
+  took = Clock.monotonic() - start
+  Console.print("{title}: {took.ms()} ms")
+  check("{title}: at most {time_limit}", took <= time_limit)
+  totals
+}
+
+// Checks that the inputs and the orders are spread evenly over this many lines.
+fn check_even<Group: Owned, E>(
+  title: Str,
+  lines: Size,
+  summarize: fn() -> Summary<Group> fails E,
+  is_in_place: fn(Size, Line<Group>) -> Bool,
+) {
+  totals = timed(title, summarize)
+  traffic = totals.traffic
+  check("{title}: {lines} lines", totals.lines.size == lines)
+  check(
+    "{title}: the totals",
+    "{totals.count} {traffic.listed} {traffic.unlisted} {traffic.impossible}"
+      == "10000000000000 500000 0 0",
+  )
+
+  expected = "{10_000_000_000_000 / lines} {500_000 / lines}"
+  for at, line in totals.lines {
+    check("{title}: line {at}", "{line.count} {line.weight}" == expected and is_in_place(at, line))
+  }
+}
+
+fn group_in_each_way() {
+  report = compare(parcels(), prices(0), prices(1))
+  (schema, orders) = (parcels(), List.filled_by(500_000, k => order(k)))
+  check_even(
+    "by rules",
+    size,
+    () => summarize_by_rules(schema, report, orders),
+    (at, line) => line.group.before?.index == at
+      and line.group.after?.index == at
+      and line.first_record == first_order(at),
+  )
+  check_even(
+    "by outcomes",
+    size,
+    () => summarize_by_outcomes(schema, report, orders),
+    (at, line) => line.group.before == price(at)
+      and line.group.after == price(at) + 1
+      and line.first_record == first_order(at),
+  )
+  check_even(
+    "by item",
+    size,
+    () => summarize_by_category(schema, report, "item", orders),
+    (at, line) => line.group == "c{at}"
+      and line.example["item"] == :category("c{at}")
+      and line.first_record == at,
+  )
+
+  zones = List.filled_by(500, n => n + 1)
+  check_even(
+    "by zone",
+    500,
+    () => summarize_by_bands(schema, report, "zone", zones, orders),
+    (at, line) => line.group == Range { low: at + 1, high: at + 1 } and line.first_record == at,
+  )
+}
+
+// The table is shuffled, and has a ban. Each region gets five records.
+fn reprice(layout: Layout) {
+  Edit { schema, before, .. } = Plan { layout, is_backwards: true }.edit_of(size)
+  var after = copy before
+  for edit rule in after[1..=size] { rule.outcome += 1 }
+  report = compare(schema, before, after)
+  :complete(found) = report else fail Unmet { expectation: "{layout}: a complete report" }
+  traffic =
+    found.changes.flat_map(change => List.filled(5, Record { input: change.example, weight: 1 }))
+  totals = timed("{layout}", () => summarize_by_rules(schema, report, traffic))
+  check("{layout}: all are listed", "{totals.traffic.listed}" == "{traffic.size}")
+  check(
+    "{layout}: each is in its own line",
+    totals.lines.all(line => line.first_record is some(at) and traffic[at].input == line.example),
+  )
+}
+
+fn main() {
+  group_in_each_way()
+  for layout in Layout.all { reprice(layout) }
+}

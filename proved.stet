@@ -1,5 +1,8 @@
 // Claims about several calls together. The package's users can't import this file.
-import ./rulediff { Condition, Report, Rule, Schema, Verdict, are_understood, check_edit, compare }
+import ./rulediff {
+  Condition, Record, Report, Rule, Schema, Verdict, are_understood, check_edit, compare,
+  summarize_by_bands, summarize_by_category, summarize_by_outcomes, summarize_by_rules,
+}
 
 // Checks an edit against the regions of its own report. Returns none if that report is incomplete.
 pub fn check_against_report(
@@ -19,7 +22,7 @@ pub fn check_against_report(
 }
 
 // A generic function is proved for the types that it's called with, so the rest of this file calls
-// the two comparisons with a few.
+// the comparisons and the summaries with a few.
 
 pub type Route = forward(Text, Int) | drop
 
@@ -51,4 +54,29 @@ pub fn with_variants(
   budget: Size,
 ) -> (Report<Route>, Verdict<Route>) {
   (compare(schema, before, after, budget), check_edit(schema, before, after, intended, budget))
+}
+
+pub fn with_summaries(
+  schema: Schema,
+  reports: (Report<Int>, Report<Text>, Report<Route>),
+  field: Str,
+  starts: [Int],
+  traffic: [Record],
+) {
+  summarize_in_each_way(schema, reports.0, field, starts, traffic)
+  summarize_in_each_way(schema, reports.1, field, starts, traffic)
+  summarize_in_each_way(schema, reports.2, field, starts, traffic)
+}
+
+fn summarize_in_each_way<Outcome: Owned + Copy + Key>(
+  schema: Schema,
+  report: Report<Outcome>,
+  field: Str,
+  starts: [Int],
+  traffic: [Record],
+) {
+  _ = summarize_by_rules(schema, report, traffic) catch _ {}
+  _ = summarize_by_outcomes(schema, report, traffic) catch _ {}
+  _ = summarize_by_category(schema, report, field, traffic) catch _ {}
+  _ = summarize_by_bands(schema, report, field, starts, traffic) catch _ {}
 }

@@ -17,6 +17,18 @@ pub spec fn Region.is_of(self, schema: Schema) -> Bool { identical(@schema, sche
 
 // The fingerprints settle this. The sides are checked too, since a proof can't rely on a hash.
 fn Region.suits(self, schema: Schema) -> Bool {
+  claim if @is_of(schema) { result } by {
+    prove every at, side in @block.sides {
+      every code: Int {
+        if side.holds(code) { @schema.axes[at].codes.holds(code) }
+      }
+    } by {
+      prove @block.holds(@block.corner_at(at, code))
+    }
+  }
+
+  claim if result { fits(@block, schema) }
+
   if @schema.fingerprint != schema.fingerprint or @block.sides.size != schema.axes.size {
     return false
   }

@@ -16,18 +16,20 @@ pub module
 must not panic
 must terminate
 
-part schema, conditions, region, report, summary, traffic, meaning, census
+part schema, conditions, region, report, summary, grouping, traffic
+part meaning, census, totals, proofs/weighing, proofs/by_key, proofs/by_field
 
 import big { Nat }
 import json
 import sha256
-import ./core/bands { Share, shares_of }
+import ./core/bands { Share, are_bands, are_in_order, are_shares, count_in, shares_of }
 import ./core/block { Block, Point }
 import ./core/budget { Budget, has_run_out }
 import ./core/carve { looks_taken }
-import ./core/counting
+import ./core/counting { is_in_band }
 import ./core/int_set { IntSet }
 import ./core/locate
+import ./core/neighbors { are_below, is_rising }
 import ./core/search { Found, Piece, Row, pairs_tried }
 
 // The steps that a comparison may take, unless its caller says otherwise. A step is about one look
@@ -94,6 +96,7 @@ pub fn compare<Outcome: Owned + Copy + Equal>(
     is_described(result.findings(), schema, old_rules, new_rules)
   }
 
+  claim if succeeds { result.findings().is_sound(schema) }
   claim if succeeds { are_counts_exact(result, schema, old_rules, new_rules, []) }
   claim if succeeds {
     every input: Input {
@@ -143,6 +146,8 @@ pub fn check_edit<Outcome: Owned + Copy + Equal>(
       and report.findings().changes.first() is some(change)
       and changes_outside(schema, old_rules, new_rules, intended, change.example)
   }
+
+  claim if succeeds and result is :escapes(report) { report.findings().is_sound(schema) }
 
   // The search has just the caller's budget, and is cut short exactly when that runs out.
   claim if succeeds {

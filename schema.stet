@@ -134,10 +134,6 @@ fn spell(edit spelling: List<u8>, text: Str) {
 
 pub spec fn Schema.field_count(self) -> Int { @axes.size }
 
-fn Schema.position_of(self, field: Str) -> Size? {
-  @axes.find_where(axis => axis.field.name == field)
-}
-
 // Whether the input is a possible one.
 pub spec fn Schema.allows(self, input: Input) -> Bool {
   every axis in @axes.value {

@@ -57,13 +57,46 @@ pub fn summarize_by_rules<Outcome: Owned + Copy>(
   report: Report<Outcome>,
   traffic: [Record] = [],
 ) -> Summary<Transition<Winner<Outcome>>> fails SummaryError {
-  summarize_by_key(
+  spec found = report.findings()
+
+  claim if fails error { is_true_fault(error, schema, found, traffic) }
+  claim if succeeds {
+    result.is_true(schema, report, traffic, (rules, input) => found.lists_by_rules(rules, input))
+  }
+
+  claim if succeeds {
+    every line in result.totals().lines {
+      any change in found.changes {
+        identical(line.group.before, change.before) and identical(line.group.after, change.after)
+      }
+    }
+  }
+
+  summary = summarize_by_key(
     schema,
     report,
     traffic,
-    change => (change.before?.index, change.after?.index),
-    change => Transition { before: change.before, after: change.after },
+    change => change.winners(),
+    rules => positions_of(rules),
   )
+  proof if found.is_sound(schema) {
+    stays_true(
+      summary.totals(),
+      summary.totals(),
+      schema,
+      found,
+      traffic,
+      (rules, input) => found.lists_by_rules(rules, input),
+      (group, input) => found.lists_by_key(
+        group,
+        input,
+        change => change.winners(),
+        rules => positions_of(rules),
+      ),
+    )
+  }
+
+  summary
 }
 
 // Has a line for each pair of outcomes, which have to be of a type that can be a Map's key. Ties
@@ -73,13 +106,43 @@ pub fn summarize_by_outcomes<Outcome: Owned + Copy + Key>(
   report: Report<Outcome>,
   traffic: [Record] = [],
 ) -> Summary<Transition<Outcome>> fails SummaryError {
-  summarize_by_key(
+  spec found = report.findings()
+
+  claim if fails error { is_true_fault(error, schema, found, traffic) }
+  claim if succeeds {
+    result.is_true(
+      schema,
+      report,
+      traffic,
+      (outcomes, input) => found.lists_by_outcomes(outcomes, input),
+    )
+  }
+
+  summary = summarize_by_key(
     schema,
     report,
     traffic,
     change => change.outcomes(),
-    change => change.outcomes(),
+    outcomes => itself(outcomes),
   )
+  proof if found.is_sound(schema) {
+    stays_true(
+      summary.totals(),
+      summary.totals(),
+      schema,
+      found,
+      traffic,
+      (outcomes, input) => found.lists_by_outcomes(outcomes, input),
+      (group, input) => found.lists_by_key(
+        group,
+        input,
+        change => change.outcomes(),
+        outcomes => itself(outcomes),
+      ),
+    )
+  }
+
+  summary
 }
 
 // Has a line for each of a field's categories. Ties keep the field's order.
@@ -89,14 +152,48 @@ pub fn summarize_by_category<Outcome: Owned>(
   field: Str,
   traffic: [Record] = [],
 ) -> Summary<Text> fails SummaryError {
-  at = schema.position_of(field) else fail :unknown_field(field)
+  spec found = report.findings()
+
+  claim if fails error {
+    match error {
+      :unknown_field(name) => name == field and schema.domain_of(field) is none
+      :not_a_category_field(name) => name == field and schema.domain_of(field) is :integers(_)
+      else => is_true_fault(error, schema, found, traffic)
+    }
+  }
+
+  claim if succeeds { schema.domain_of(field) is :categories(_) }
+  claim if succeeds {
+    result.is_true(
+      schema,
+      report,
+      traffic,
+      (category, input) => found.lists_in_category(field, category, input),
+    )
+  }
+
+  at = schema.axes.find_where(each => each.field.name == field) else fail :unknown_field(field)
   axis = schema.axes[at]
   if axis.field.domain is not :categories(_) { fail :not_a_category_field(field) }
-  bands = List.filled_by(axis.names.size, code => Range { low: code, high: code })
-  match summarize_by_field(schema, report, traffic, at, bands) {
+  by_code = summarize_by_field(schema, report, traffic, at, single_codes(axis.names.size))
+  summary: Summary<Text> = match by_code {
     :complete(totals) => :complete(with_names(totals, axis.names))
     :incomplete(totals) => :incomplete(with_names(totals, axis.names))
   }
+
+  proof if found.is_sound(schema) {
+    stays_true(
+      summary.totals(),
+      by_code.totals(),
+      schema,
+      found,
+      traffic,
+      (category, input) => found.lists_in_category(field, category, input),
+      (band, input) => found.lists_by_code(schema, at, band, input),
+    )
+  }
+
+  summary
 }
 
 // Has a line for each band of an integer field. The starts have to rise. The first band begins at
@@ -109,132 +206,49 @@ pub fn summarize_by_bands<Outcome: Owned>(
   starts: [Int],
   traffic: [Record] = [],
 ) -> Summary<Range> fails SummaryError {
-  at = schema.position_of(field) else fail :unknown_field(field)
+  spec found = report.findings()
+
+  claim if fails error {
+    match error {
+      :unknown_field(name) => name == field and schema.domain_of(field) is none
+      :not_an_integer_field(name) => name == field and schema.domain_of(field) is :categories(_)
+      :start_not_rising(at) => 0 < at < starts.size and starts[at] <= starts[at - 1]
+      else => is_true_fault(error, schema, found, traffic)
+    }
+  }
+
+  claim if succeeds {
+    every at in 1..starts.size { starts[at - 1] < starts[at] }
+  }
+
+  claim if succeeds {
+    schema.domain_of(field) is :integers(whole)
+      and every line in result.totals().lines { is_band_of(line.group, whole, starts) }
+  }
+
+  claim if succeeds {
+    result.is_true(
+      schema,
+      report,
+      traffic,
+      (band, input) => found.lists_in_band(field, band, input),
+    )
+  }
+
+  at = schema.axes.find_where(each => each.field.name == field) else fail :unknown_field(field)
   :integers(whole) = schema.axes[at].field.domain else fail :not_an_integer_field(field)
-  summarize_by_field(schema, report, traffic, at, bands_from(whole, starts))
-}
-
-fn Change.outcomes<Outcome: Owned + Copy>(self) -> Transition<Outcome> {
-  Transition { before: @before.map(rule => rule.outcome), after: @after.map(rule => rule.outcome) }
-}
-
-fn summarize_by_key<Outcome: Owned, K: Key + Copy + Owned, Group: Owned>(
-  schema: Schema,
-  report: Report<Outcome>,
-  traffic: [Record],
-  key_of: fn(Change<Outcome>) -> K,
-  group_of: fn(Change<Outcome>) -> Group,
-) -> Summary<Group> {
-  changes = report.found().changes
-  placements = place(schema, checked_blocks(schema, changes), traffic)
-  (lines, owners) = gather(changes, key_of, group_of)
-  summary_of(report, lines, traffic, placements, lines_by_region(placements, owners))
-}
-
-fn summarize_by_field<Outcome: Owned>(
-  schema: Schema,
-  report: Report<Outcome>,
-  traffic: [Record],
-  field: Size,
-  bands: [Range],
-) -> Summary<Range> {
-  blocks = checked_blocks(schema, report.found().changes)
-  placements = place(schema, blocks, traffic)
-  shares = shares_of(blocks, field, bands)
-  summary_of(
-    report,
-    lines_of(schema, shares),
-    traffic,
-    placements,
-    lines_by_band(placements, field, shares),
-  )
-}
-
-fn bands_from(whole: Range, starts: [Int]) -> List<Range> fails SummaryError {
-  var bands = List<Range>(), low = whole.low
-  for at, start in starts {
-    if at > 0 and start <= starts[at - 1] { fail :start_not_rising(at) }
-    if whole.low < start <= whole.high {
-      bands.push(Range { low, high: start - 1 })
-      low = start
-    }
+  summary = summarize_by_field(schema, report, traffic, at, bands_from(whole, starts))
+  proof if found.is_sound(schema) {
+    stays_true(
+      summary.totals(),
+      summary.totals(),
+      schema,
+      found,
+      traffic,
+      (band, input) => found.lists_in_band(field, band, input),
+      (band, input) => found.lists_by_code(schema, at, band, input),
+    )
   }
 
-  bands.push(Range { low, high: whole.high })
-  bands
-}
-
-fn lines_of(schema: Schema, shares: [Share]) -> List<Line<Range>> {
-  shares.map(share => Line {
-    group: share.band,
-    count: share.count,
-    example: schema.input_at(share.example),
-  })
-}
-
-// Each band is one category's code.
-fn with_names(take totals: Totals<Range>, names: [Text]) -> Totals<Text> {
-  var lines = List<Line<Text>>()
-  for line in take totals.lines {
-    Line { group, count, example, weight, first_record } = take line
-    lines.push(Line<Text> { group: names[group.low], count, example, weight, first_record })
-  }
-
-  Totals { lines, count: totals.count, traffic: totals.traffic }
-}
-
-fn Report.found(self) -> read Findings<Outcome> {
-  match self {
-    :complete(found) | :incomplete(found) => found
-  }
-}
-
-fn checked_blocks<Outcome: Owned>(schema: Schema, changes: [Change<Outcome>]) -> List<read Block>
-    fails SummaryError {
-  var blocks = List<read Block>()
-  for at, change in changes {
-    if not change.region.suits(schema) { fail :foreign_region(at) }
-    blocks.push(change.region.block)
-  }
-
-  blocks
-}
-
-// Makes a line for each different key. Returns those, and the position of each change's line.
-fn gather<Outcome: Owned, K: Key + Copy + Owned, Group: Owned>(
-  changes: [Change<Outcome>],
-  key_of: fn(Change<Outcome>) -> K,
-  group_of: fn(Change<Outcome>) -> Group,
-) -> (List<Line<Group>>, List<Size>) {
-  var lines = List<Line<Group>>(), owners = List<Size>(), positions = Map<K, Size>()
-  for change in changes {
-    at: Size = positions.get_or_insert(key_of(change), lines.size)
-    owners.push(at)
-    if at < lines.size {
-      lines[at].count = lines[at].count.add(change.count)
-    } else {
-      lines.push(Line { group: group_of(change), count: change.count, example: change.example })
-    }
-  }
-
-  (lines, owners)
-}
-
-// Weighs and sorts the lines. `homes` has the position of each listed record's line.
-fn summary_of<Outcome: Owned, Group: Owned>(
-  report: Report<Outcome>,
-  take lines: List<Line<Group>>,
-  traffic: [Record],
-  placements: [Placement],
-  homes: [Size?],
-) -> Summary<Group> {
-  loads = loads_of(traffic, homes)
-  for at, edit line in lines {
-    load = loads.get(at) else continue
-    (line.weight, line.first_record) = (nat_of(load.weight), load.first_record)
-  }
-
-  lines.sort_with((a, b) => (a.weight.compare(b.weight), a.count.compare(b.count)) > (0, 0))
-  totals = Totals { lines, count: report.found().count, traffic: weights_of(traffic, placements) }
-  if report is :complete(_) { :complete(totals) } else { :incomplete(totals) }
+  summary
 }

@@ -6,6 +6,14 @@ type Placement = listed(Size, Point) | unlisted | impossible
 
 fn place(schema: Schema, blocks: [read Block], traffic: [Record]) -> List<Placement>
     fails SummaryError {
+  proved require every block in blocks { fits(block, schema) }
+  claim succeeds == are_weights(traffic)
+  claim if fails error {
+    error is :negative_weight(at) and at < traffic.size and traffic[at].weight < 0
+  }
+
+  claim if succeeds { are_placed(result, schema, blocks, traffic) }
+
   if traffic.find_where(record => record.weight < 0) is some(at) { fail :negative_weight(at) }
   points = traffic.map(record => schema.point_of(record.input))
   regions = locate.locate(points, blocks)
@@ -18,6 +26,12 @@ fn place(schema: Schema, blocks: [read Block], traffic: [Record]) -> List<Placem
 
 // Each listed record's line, given each region's.
 fn lines_by_region(placements: [Placement], owners: [Size]) -> List<Size?> {
+  proved require every placement in placements {
+    if placement is :listed(region, _) { region < owners.size }
+  }
+
+  claim follow_regions(result, placements, owners)
+
   placements.map(placement => if placement is :listed(region, _) {
     some(owners[region])
   } else {
@@ -27,19 +41,62 @@ fn lines_by_region(placements: [Placement], owners: [Size]) -> List<Size?> {
 
 // Each listed record's line, where there's one for each share.
 fn lines_by_band(placements: [Placement], field: Size, shares: [Share]) -> List<Size?> {
+  proved require are_in_order(shares)
+  proved require every placement in placements {
+    if placement is :listed(_, point) {
+      any share in shares { is_in_band(point, field, share.band) }
+    }
+  }
+
+  claim follow_bands(result, placements, field, shares)
+
   placements.map(placement => {
     :listed(_, point) = placement else return none
     Size(shares.partition_point(share => share.band.high < point[field]))
   })
 }
 
+// `homes` has the position of each listed record's line.
+fn weigh<Group: Owned>(edit lines: [Line<Group>], traffic: [Record], homes: [Size?]) {
+  proved require are_weights(traffic) and homes.size == traffic.size
+  claim are_weighed(lines, old lines, traffic, homes)
+
+  loads = loads_of(traffic, homes)
+  for at, edit line in lines {
+    load = loads.get(at)
+    (line.weight, line.first_record) = (nat_of(load?.weight else 0), load?.first_record)
+  }
+}
+
 // The traffic of a line that has some. No list is long enough for its weights to overflow an i128.
 type Load { weight: i128, first_record: Size }
 
+spec fn is_load(
+  load: Load?,
+  position: Int,
+  traffic: [Record],
+  homes: [Size?],
+  records: Int,
+) -> Bool {
+  require 0 <= records <= homes.size
+
+  weight = weight_by(traffic, homes, records, home => home == position)
+  0 <= weight <= records << 63
+    and (load?.weight else 0) == weight
+    and load?.first_record == homes[..records].find_where(home => home == position)
+}
+
 // The loads by their lines' positions, given each record's line.
 fn loads_of(traffic: [Record], homes: [Size?]) -> Map<Size, Load> {
+  proved require are_weights(traffic) and homes.size == traffic.size
+  claim every line: Size {
+    is_load(result.get(line), line, traffic, homes, traffic.size)
+  }
+
   var loads = Map<Size, Load>()
   for at, record in traffic {
+    invariant every each: Size { is_load(loads.get(each), each, traffic, homes, at) }
+
     line = homes[at] else continue
     loads.get_or_insert(line, Load { weight: 0, first_record: at }).weight += record.weight
   }
@@ -48,8 +105,24 @@ fn loads_of(traffic: [Record], homes: [Size?]) -> Map<Size, Load> {
 }
 
 fn weights_of(traffic: [Record], placements: [Placement]) -> Weights {
+  proved require are_weights(traffic) and placements.size == traffic.size
+  claim result.follow(traffic, placements)
+
   var listed = i128(0), unlisted = i128(0), impossible = i128(0), impossible_records = List<Size>()
   for at, record in traffic {
+    invariant listed == weight_by(traffic, placements, at, each => each is :listed(_, _))
+    invariant unlisted == weight_by(traffic, placements, at, each => each is :unlisted)
+    invariant impossible == weight_by(traffic, placements, at, each => each is :impossible)
+    invariant listed >= 0
+      and unlisted >= 0
+      and impossible >= 0
+      and listed + unlisted + impossible <= at << 63
+    invariant listed + unlisted + impossible == traffic[..at].sum(done => done.weight)
+    invariant is_rising(impossible_records) and are_below(impossible_records, at)
+    invariant every done in 0..at {
+      impossible_records.has(done) == (placements[done] is :impossible)
+    }
+
     match placements[at] {
       :listed(_, _) => listed += record.weight
       :unlisted => unlisted += record.weight
@@ -68,4 +141,8 @@ fn weights_of(traffic: [Record], placements: [Placement]) -> Weights {
   }
 }
 
-fn nat_of(weight: i128) -> Nat { big.Integer.from_i128(weight).magnitude }
+fn nat_of(weight: i128) -> Nat {
+  claim if weight >= 0 { result.value() == weight }
+
+  big.Integer.from_i128(weight).magnitude
+}

@@ -102,6 +102,16 @@ pub fn Block.corner(self) -> Point {
   @sides.map(side => side.ranges[0].low)
 }
 
+// The same, but with this value in one field.
+pub fn Block.corner_at(self, field: Size, value: Int) -> Point {
+  proved require field < @sides.size and not @is_empty() and @sides[field].holds(value)
+  claim @holds(result) and result[field] == value
+
+  var point = @corner()
+  point[field] = value
+  point
+}
+
 pub spec fn volume(sides: [IntSet]) -> Int {
   last = sides.last() else return 1
   volume(sides[..sides.size - 1]) * last.ranges.sum(range => range.high - range.low + 1)
@@ -119,8 +129,20 @@ pub fn Block.count(self) -> Nat {
   product
 }
 
+pub spec fn volume_without(sides: [IntSet], field: Int) -> Int {
+  last = sides.last() else return 1
+  rest = volume_without(sides[..sides.size - 1], field)
+  if sides.size - 1 == field {
+    rest
+  } else {
+    rest * last.ranges.sum(range => range.high - range.low + 1)
+  }
+}
+
 // The number of points that have any one of the block's values in a field.
 pub fn Block.cross_section(self, field: Size) -> Nat {
+  claim result.value() == volume_without(@sides, field)
+
   var product = Nat.from_u64(1)
   for at, side in @sides {
     if at != field {

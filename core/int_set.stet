@@ -6,6 +6,11 @@ pub data Range { low: Int, high: Int }
 
 internal fn Range.has(self, value: Int) -> Bool { @low <= value <= @high }
 
+// How many values two ranges have in common.
+pub spec fn overlap_of(a: Range, b: Range) -> Int {
+  max(min(a.high, b.high) - max(a.low, b.low) + 1, 0)
+}
+
 pub spec fn covered(ranges: [Range], value: Int) -> Bool {
   any range in ranges { range.low <= value <= range.high }
 }
@@ -71,7 +76,10 @@ pub fn IntSet.has(self, value: Int) -> Bool {
 
 // Whether the set has a value in the range. Unlike `overlaps`, it doesn't go through the whole set.
 pub fn IntSet.meets(self, range: Range) -> Bool {
+  claim result == any value: Int { @holds(value) and range.has(value) }
+
   at = @ranges.partition_point(mine => mine.high < range.low)
+  prove if @ranges.get(at) is some(mine) { @holds(max(mine.low, range.low)) }
   @ranges.get(at) is some(mine) and max(mine.low, range.low) <= range.high
 }
 

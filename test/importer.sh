@@ -12,9 +12,32 @@ stet add "$package" local/rulediff >"$work/added" 2>&1 || { cat "$work/added"; e
 if grep -i -E 'unproved|not proved|may not terminate' "$work/added"; then exit 1; fi
 
 cat >src/main.stet <<'STET'
-import local/rulediff { Rule, Schema, at_most, check_edit, compare, integer_field }
+import local/rulediff {
+  Record, Rule, Schema, Summary, Value, at_most, category_field, check_edit, compare, integer_field,
+  summarize_by_bands, summarize_by_category, summarize_by_outcomes, summarize_by_rules,
+}
 
 type Action = drop | both(Action, Action) | sample(F64) | headers(Map<Text, Text>)
+
+data Target { host: Text, ports: List<u16> }
+
+fn print_lines<Group: Owned>(summary: Summary<Group>) {
+  :complete(totals) = summary else return
+  Console.print(totals.lines.map(line => "{line.count} weigh {line.weight}").join(", "))
+}
+
+fn print_summaries() {
+  schema = Schema.new([integer_field("port", 0, 9), category_field("kind", ["tcp", "udp"])])
+  input = Map<Text, Value>.of_pairs([("port", Value.integer(1)), ("kind", Value.category("udp"))])
+  traffic = [Record { input, weight: 7 }]
+  sampled = compare(schema, [], [Rule<Action> { outcome: :sample(0.5) }])
+  print_lines(summarize_by_rules(schema, sampled, traffic))
+  print_lines(summarize_by_category(schema, sampled, "kind", traffic))
+  print_lines(summarize_by_bands(schema, sampled, "port", [3], traffic))
+
+  routed = compare(schema, [], [Rule { outcome: Target { host: "a", ports: [80] } }])
+  print_lines(summarize_by_outcomes(schema, routed, traffic))
+}
 
 fn main() {
   schema = Schema.new([integer_field("port", 0, 65_535)])
@@ -27,8 +50,17 @@ fn main() {
   if check_edit(schema, [low, rest], [rest, low], [low.when]) is :confined {
     Console.print("confined")
   }
+
+  print_summaries()
 }
 STET
 stet release
 out/main >"$work/printed"
-printf 'port in [0 to 1023]: 1024\nconfined\n' | diff - "$work/printed"
+diff - "$work/printed" <<'TEXT'
+port in [0 to 1023]: 1024
+confined
+20 weigh 7
+10 weigh 7, 10 weigh 0
+6 weigh 7, 14 weigh 0
+20 weigh 7
+TEXT

@@ -1,0 +1,268 @@
+// Gathers a report's changes into lines, or shares them out along a field.
+part of rulediff
+
+fn Change.winners<Outcome: Owned + Copy>(self) -> Transition<Winner<Outcome>> {
+  Transition { before: @before, after: @after }
+}
+
+fn positions_of<Outcome: Owned>(rules: Transition<Winner<Outcome>>) -> Transition<Size> {
+  Transition { before: rules.before?.index, after: rules.after?.index }
+}
+
+fn Change.outcomes<Outcome: Owned + Copy>(self) -> Transition<Outcome> {
+  Transition { before: @before.map(rule => rule.outcome), after: @after.map(rule => rule.outcome) }
+}
+
+fn itself<T: Owned + Copy>(value: T) -> T { value }
+
+// Changes share a line if their groups have the same key.
+fn summarize_by_key<Outcome: Owned, Group: Owned, K: Key + Copy + Owned>(
+  schema: Schema,
+  report: Report<Outcome>,
+  traffic: [Record],
+  group_of: fn(Change<Outcome>) -> Group,
+  key_of: fn(Group) -> K,
+) -> Summary<Group> {
+  spec found = report.findings()
+
+  claim if fails error { is_true_fault(error, schema, found, traffic) }
+  claim if succeeds {
+    result.is_true(
+      schema,
+      report,
+      traffic,
+      (group, input) => found.lists_by_key(group, input, group_of, key_of),
+    )
+  }
+
+  claim if succeeds {
+    every line in result.totals().lines {
+      any change in found.changes { identical(line.group, group_of(change)) }
+    }
+  }
+
+  blocks = checked_blocks(schema, report.found().changes)
+  placements = place(schema, blocks, traffic)
+  var (lines, owners) = gather(report.found().changes, group_of, key_of)
+  homes = lines_by_region(placements, owners)
+  spec unweighed = lines
+  weigh(edit lines, traffic, homes)
+  spec weighed = lines
+  summary = summary_of(report, lines, weights_of(traffic, placements))
+  proof if found.is_sound(schema) {
+    keys_divide(
+      unweighed, homes, schema, found, traffic, blocks, placements, owners, group_of, key_of,
+    )
+    weights_are_true(summary.totals().traffic, schema, found, traffic, blocks, placements)
+    totals_are_true(
+      summary.totals(),
+      weighed,
+      unweighed,
+      homes,
+      schema,
+      found,
+      traffic,
+      (group, input) => found.lists_by_key(group, input, group_of, key_of),
+    )
+  }
+
+  summary
+}
+
+fn summarize_by_field<Outcome: Owned>(
+  schema: Schema,
+  report: Report<Outcome>,
+  traffic: [Record],
+  field: Size,
+  bands: [Range],
+) -> Summary<Range> {
+  spec found = report.findings()
+
+  proved require schema.is_cut_into(field, bands)
+  claim if fails error { is_true_fault(error, schema, found, traffic) }
+  claim if succeeds {
+    result.is_true(
+      schema,
+      report,
+      traffic,
+      (band, input) => found.lists_by_code(schema, field, band, input),
+    )
+  }
+
+  claim if succeeds {
+    every line in result.totals().lines { bands.has(line.group) }
+  }
+
+  blocks = checked_blocks(schema, report.found().changes)
+  placements = place(schema, blocks, traffic)
+  shares = shares_of(blocks, field, bands)
+  prove are_shares(shares, blocks, field)
+  var lines = lines_of(schema, shares)
+  homes = lines_by_band(placements, field, shares)
+  spec unweighed = lines
+  weigh(edit lines, traffic, homes)
+  spec weighed = lines
+  summary = summary_of(report, lines, weights_of(traffic, placements))
+  proof if found.is_sound(schema) {
+    bands_divide(unweighed, homes, schema, found, traffic, blocks, placements, field, shares)
+    weights_are_true(summary.totals().traffic, schema, found, traffic, blocks, placements)
+    totals_are_true(
+      summary.totals(),
+      weighed,
+      unweighed,
+      homes,
+      schema,
+      found,
+      traffic,
+      (band, input) => found.lists_by_code(schema, field, band, input),
+    )
+  }
+
+  summary
+}
+
+fn bands_from(whole: Range, starts: [Int]) -> List<Range> fails SummaryError {
+  proved require whole.low <= whole.high
+  claim succeeds == every at in 1..starts.size { starts[at - 1] < starts[at] }
+  claim if fails error {
+    error is :start_not_rising(at) and 0 < at < starts.size and starts[at] <= starts[at - 1]
+  }
+
+  claim if succeeds {
+    are_bands(result) and every band in result { is_band_of(band, whole, starts) }
+  }
+
+  claim if succeeds {
+    every value: Int {
+      if whole.low <= value <= whole.high { int_set.covered(result, value) }
+    }
+  }
+
+  var bands = List<Range>(), low = whole.low
+  for at, start in starts {
+    invariant whole.low <= low <= whole.high and (low == whole.low or starts[..at].has(low))
+    invariant every done in starts[..at] {
+      done <= starts[at - 1] and (done <= low or whole.high < done)
+    }
+
+    invariant are_bands(bands)
+      and every band in bands { band.high < low and is_band_of(band, whole, starts[..at]) }
+    invariant every value: Int {
+      if whole.low <= value < low { int_set.covered(bands, value) }
+    }
+
+    if at > 0 and start <= starts[at - 1] { fail :start_not_rising(at) }
+    if whole.low < start <= whole.high {
+      bands.push(Range { low, high: start - 1 })
+      low = start
+    }
+  }
+
+  bands.push(Range { low, high: whole.high })
+  bands
+}
+
+fn lines_of(schema: Schema, shares: [Share]) -> List<Line<Range>> {
+  proved require every share in shares { schema.everything().holds(share.example) }
+  claim are_lines_of(result, schema, shares)
+
+  shares.map(share => Line {
+    group: share.band,
+    count: share.count,
+    example: schema.input_at(share.example),
+  })
+}
+
+fn single_codes(categories: Size) -> List<Range> {
+  claim are_bands(result)
+    and every band in result { 0 <= band.low < categories and band.high == band.low }
+  claim every code in 0..categories { int_set.covered(result, code) } by {
+    prove result[code].low == code
+  }
+
+  List.filled_by(categories, code => Range { low: code, high: code })
+}
+
+// Each band is one category's code.
+fn with_names(totals: Totals<Range>, names: [Text]) -> Totals<Text> {
+  proved require every line in totals.lines { 0 <= line.group.low < names.size }
+  claim result.has_figures_of(totals)
+    and every at, line in totals.lines { result.lines[at].group == names[line.group.low] }
+
+  lines = totals.lines.map(line => Line<Text> {
+    group: names[line.group.low],
+    count: line.count,
+    example: line.example,
+    weight: line.weight,
+    first_record: line.first_record,
+  })
+
+  Totals { lines, count: totals.count, traffic: totals.traffic }
+}
+
+fn Report.found(self) -> read Findings<Outcome> {
+  match self {
+    :complete(found) | :incomplete(found) => found
+  }
+}
+
+fn checked_blocks<Outcome: Owned>(schema: Schema, changes: [Change<Outcome>]) -> List<read Block>
+    fails SummaryError {
+  claim if fails error {
+    error is :foreign_region(at) and at < changes.size and not changes[at].region.is_of(schema)
+  }
+
+  claim if succeeds {
+    are_blocks_of(result, changes) and every block in result { fits(block, schema) }
+  }
+
+  var blocks = List<read Block>()
+  for at, change in changes {
+    if not change.region.suits(schema) { fail :foreign_region(at) }
+    blocks.push(change.region.block)
+  }
+
+  blocks
+}
+
+// Makes a line for each different key. Returns those, and the position of each change's line.
+fn gather<Outcome: Owned, Group: Owned, K: Key + Copy + Owned>(
+  changes: [Change<Outcome>],
+  group_of: fn(Change<Outcome>) -> Group,
+  key_of: fn(Group) -> K,
+) -> (List<Line<Group>>, List<Size>) {
+  claim are_gathered(result.0, result.1, changes, group_of, key_of)
+
+  var lines = List<Line<Group>>(), owners = List<Size>(), positions = Map<K, Size>()
+  for done, change in changes {
+    invariant are_gathered(lines, owners, changes[..done], group_of, key_of)
+    invariant every at, line in lines { positions.get(key_of(line.group)) == at }
+    invariant every key, at in positions { at < lines.size and key_of(lines[at].group) == key }
+
+    group = group_of(change)
+    at: Size = positions.get_or_insert(key_of(group), lines.size)
+    owners.push(at)
+    if at < lines.size {
+      lines[at].count = lines[at].count.add(change.count)
+    } else {
+      lines.push(Line { group, count: change.count, example: change.example })
+    }
+  }
+
+  (lines, owners)
+}
+
+fn summary_of<Outcome: Owned, Group: Owned>(
+  report: Report<Outcome>,
+  take lines: List<Line<Group>>,
+  take traffic: Weights,
+) -> Summary<Group> {
+  claim (result is :complete(_)) == (report is :complete(_))
+  claim is_permutation(result.totals().lines, old lines)
+    and are_heaviest_first(result.totals().lines)
+  claim result.totals().count == report.findings().count and result.totals().traffic == old traffic
+
+  lines.sort_with((a, b) => (a.weight.compare(b.weight), a.count.compare(b.count)) > (0, 0))
+  totals = Totals { lines, count: report.found().count, traffic }
+  if report is :complete(_) { :complete(totals) } else { :incomplete(totals) }
+}

@@ -1,0 +1,179 @@
+// Why lines by category or by bands divide up the listed inputs. None of this is compiled.
+part of rulediff
+
+spec fn Schema.has_code_in(self, field: Int, band: Range, input: Input) -> Bool {
+  @axes.get(field) is some(axis)
+    and input.get(axis.field.name) is some(value)
+    and axis.code_of(value) is some(code)
+    and band.low <= code <= band.high
+}
+
+spec fn Findings.lists_by_code(
+  self,
+  schema: Schema,
+  field: Int,
+  band: Range,
+  input: Input,
+) -> Bool {
+  @lists(input) and schema.has_code_in(field, band, input)
+}
+
+// Whether the bands rise, and have all of the field's codes.
+spec fn Schema.is_cut_into(self, field: Int, bands: [Range]) -> Bool {
+  are_bands(bands) and @axes.get(field) is some(axis) and every code: Int {
+    if axis.codes.holds(code) { int_set.covered(bands, code) }
+  }
+}
+
+spec fn are_lines_of(lines: [Line<Range>], schema: Schema, shares: [Share]) -> Bool {
+  lines.size == shares.size and every at, share in shares {
+    lines[at].group == share.band
+      and lines[at].count == share.count
+      and schema.encodes(lines[at].example, share.example)
+  }
+}
+
+spec fn follow_bands(homes: [Size?], placements: [Placement], field: Int, shares: [Share]) -> Bool {
+  homes.size == placements.size and every at, placement in placements {
+    every position, share in shares {
+      (homes[at] == position)
+        == (placement is :listed(_, point) and is_in_band(point, field, share.band))
+    }
+  }
+}
+
+proof fn bands_divide<Outcome: Owned>(
+  lines: [Line<Range>],
+  homes: [Size?],
+  schema: Schema,
+  found: Findings<Outcome>,
+  traffic: [Record],
+  blocks: [read Block],
+  placements: [Placement],
+  field: Size,
+  shares: [Share],
+) {
+  require found.is_sound(schema),
+    are_blocks_of(blocks, found.changes),
+    are_placed(placements, schema, blocks, traffic)
+  require are_shares(shares, blocks, field),
+    are_lines_of(lines, schema, shares),
+    follow_bands(homes, placements, field, shares)
+  claim do_divide(
+    lines,
+    homes,
+    schema,
+    found,
+    traffic,
+    (band, input) => found.lists_by_code(schema, field, band, input),
+  )
+
+  prove every input: Input {
+    lines.count(line => found.lists_by_code(schema, field, line.group, input))
+      == Int(found.lists(input))
+  } by {
+    if found.changes.find_where(change => change.region.holds(input)) is some(at)
+        and schema.point_of(input) is some(point) {
+      prove blocks[at].holds(point)
+      if shares.find_where(share => is_in_band(point, field, share.band)) is some(home) {
+        prove every position, line in lines {
+          found.lists_by_code(schema, field, line.group, input) == (position == home)
+        }
+
+        counting.just_one(
+          lines,
+          home,
+          line => found.lists_by_code(schema, field, line.group, input),
+        )
+      }
+    }
+  }
+
+  prove every at, record in traffic {
+    every position, line in lines {
+      (homes[at] == position) == found.lists_by_code(schema, field, line.group, record.input)
+    }
+  } by {
+    placement_is_true(placements[at], record.input, schema, found, blocks)
+  }
+
+  prove every position, line in lines {
+    found.lists_by_code(schema, field, line.group, line.example)
+  } by {
+    prove every at, change in found.changes {
+      change.region.holds(line.example) == blocks[at].holds(shares[position].example)
+    }
+  }
+
+  prove every line in lines {
+    every census: Census {
+      if census.is_of(schema) {
+        line.count.value()
+          == census.inputs.count(input => found.lists_by_code(schema, field, line.group, input))
+      }
+    }
+  } by {
+    band_is_counted(found, schema, census, blocks, field, line.group)
+  }
+}
+
+proof fn band_is_counted<Outcome: Owned>(
+  found: Findings<Outcome>,
+  schema: Schema,
+  census: Census,
+  blocks: [read Block],
+  field: Size,
+  band: Range,
+) {
+  require found.is_sound(schema), are_blocks_of(blocks, found.changes), census.is_of(schema)
+  claim census.inputs.count(input => found.lists_by_code(schema, field, band, input))
+    == count_in(blocks, field, band)
+
+  prove every at, change in found.changes {
+    census.inputs.count(
+      input => schema.has_code_in(field, band, input) and change.region.holds(input)
+    ) == counting.volume_in(blocks[at].sides, field, band)
+  } by {
+    slice_is_counted(change.region, census, field, band)
+  }
+
+  parts_add_up(
+    found,
+    schema,
+    census,
+    (_, input) => schema.has_code_in(field, band, input),
+    input => found.lists_by_code(schema, field, band, input),
+  )
+}
+
+// The same as `region_is_counted`, for the part of a region that's in a band.
+proof fn slice_is_counted(region: Region, census: Census, field: Size, band: Range) {
+  require census.is_of(region.schema)
+  claim census.inputs.count(
+    input => region.schema.has_code_in(field, band, input) and region.holds(input)
+  ) == counting.volume_in(region.block.sides, field, band)
+
+  schema = region.schema
+  points = counting.points_in(region.block.sides)
+  counting.count_both_ways(
+    census.inputs,
+    points,
+    (input, point) => schema.encodes(input, point) and is_in_band(point, field, band),
+  )
+  prove every input in census.inputs {
+    points.count(point => schema.encodes(input, point) and is_in_band(point, field, band))
+      == Int(schema.has_code_in(field, band, input) and region.holds(input))
+  } by {
+    input_has_one_point(region, input)
+    cases schema.has_code_in(field, band, input)
+  }
+
+  prove every point in points {
+    census.inputs.count(input => schema.encodes(input, point) and is_in_band(point, field, band))
+      == Int(is_in_band(point, field, band))
+  } by {
+    counting.points_are_listed(region.block.sides, point)
+    point_has_one_input(schema, census, point)
+    cases is_in_band(point, field, band)
+  }
+}

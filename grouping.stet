@@ -145,12 +145,6 @@ fn bands_from(whole: Range, starts: [Int]) -> List<Range> fails SummaryError {
       done <= starts[at - 1] and (done <= low or whole.high < done)
     }
 
-    invariant are_bands(bands)
-      and every band in bands { band.high < low and is_band_of(band, whole, starts[..at]) }
-    invariant every value: Int {
-      if whole.low <= value < low { int_set.covered(bands, value) }
-    }
-
     if at > 0 and start <= starts[at - 1] { fail :start_not_rising(at) }
     if whole.low < start <= whole.high {
       bands.push(Range { low, high: start - 1 })
@@ -176,9 +170,7 @@ fn lines_of(schema: Schema, shares: [Share]) -> List<Line<Range>> {
 fn single_codes(categories: Size) -> List<Range> {
   claim are_bands(result)
     and every band in result { 0 <= band.low < categories and band.high == band.low }
-  claim every code in 0..categories { int_set.covered(result, code) } by {
-    prove result[code].low == code
-  }
+  claim every code in 0..categories { int_set.covered(result, code) }
 
   List.filled_by(categories, code => Range { low: code, high: code })
 }

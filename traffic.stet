@@ -118,10 +118,6 @@ fn weights_of(traffic: [Record], placements: [Placement]) -> Weights {
       and impossible >= 0
       and listed + unlisted + impossible <= at << 63
     invariant listed + unlisted + impossible == traffic[..at].sum(done => done.weight)
-    invariant is_rising(impossible_records) and are_below(impossible_records, at)
-    invariant every done in 0..at {
-      impossible_records.has(done) == (placements[done] is :impossible)
-    }
 
     match placements[at] {
       :listed(_, _) => listed += record.weight

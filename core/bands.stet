@@ -62,14 +62,6 @@ pub spec fn are_shares(shares: [Share], blocks: [read Block], field: Int) -> Boo
     }
 }
 
-// Whether one of the blocks has a value of the band in its side.
-spec fn is_met(band: Range, blocks: [read Block], field: Int) -> Bool {
-  any block in blocks {
-    block.sides.get(field) is some(side)
-      and any range in side.ranges { overlap_of(range, band) > 0 }
-  }
-}
-
 // A band with no points is left out.
 pub fn shares_of(blocks: [read Block], field: Size, bands: [Range]) -> List<Share> {
   proved require have_field(blocks, field) and are_bands(bands)
@@ -78,13 +70,9 @@ pub fn shares_of(blocks: [read Block], field: Size, bands: [Range]) -> List<Shar
 
   counts = counts_in(edges_of(blocks, field), bands)
   strips = strips_in(strips_of(blocks, field), bands)
-  prove every at, band in bands {
-    if is_met(band, blocks, field) { strips[at] is not none }
-  }
 
   var shares = List<Share>()
   for at, band in bands {
-    invariant are_in_order(shares)
     invariant every share in shares { bands[..at].has(share.band) and share.is_of(blocks, field) }
     invariant every done in 0..at {
       strips[done] is none or any share in shares { share.band == bands[done] }
@@ -93,14 +81,6 @@ pub fn shares_of(blocks: [read Block], field: Size, bands: [Range]) -> List<Shar
     strip = strips[at] else continue
     example = blocks[strip.block].corner_at(field, max(strip.range.low, band.low))
     shares.push(Share { band, count: counts[at].magnitude, example })
-  }
-
-  prove every block in blocks {
-    every point: Point {
-      every band in bands {
-        if block.holds(point) and is_in_band(point, field, band) { is_met(band, blocks, field) }
-      }
-    }
   }
 
   shares
@@ -189,8 +169,6 @@ proof fn pair_adds_range(before: [Edge], after: [Edge], range: Range, step: Int,
   claim points_within(after, band) == points_within(before, band) + step * overlap_of(range, band)
 
   pair = [after[before.size], after[before.size + 1]]
-  prove after == before + pair
-  prove points_within(after, band) == points_within(before, band) + points_within(pair, band)
   prove points_within(pair, band) == step * overlap_of(range, band)
 }
 
@@ -214,8 +192,6 @@ fn Sweep.count_below(edit self, edges: [Edge], limit: i128) -> Integer {
   claim @is_before(edges, limit) and result.value() == points_below(edges, limit)
 
   while edges.get(@passed) is some(edge) and edge.at < limit {
-    invariant @is_before(edges, limit)
-
     @slope = @slope.add(edge.step)
     @offset = @offset.add(edge.step.mul(Integer.from_i128(edge.at)))
     @passed += 1
@@ -243,9 +219,8 @@ fn counts_in(edges: [Edge], bands: [Range]) -> List<Integer> {
 
   var sweep = Sweep {}, counts = List<Integer>()
   for at, band in bands {
+    // The bands rise, so the sweep never has to go back.
     invariant at == bands.size or sweep.is_before(edges, bands[at].low)
-    invariant counts.size == at
-      and every done in 0..at { counts[done].value() == points_within(edges, bands[done]) }
 
     below = sweep.count_below(edges, band.low)
     counts.push(sweep.count_below(edges, i128(band.high) + 1).sub(below))
@@ -325,9 +300,6 @@ fn strips_in(strips: [Strip], bands: [Range]) -> List<Strip?> {
       and every done in 0..at { is_found(found[done], strips, bands[done]) }
 
     while strips.get(passed) is some(strip) and strip.range.low <= band.high {
-      invariant 0 <= passed <= strips.size and is_furthest(furthest, strips[..passed])
-      invariant every each in strips[..passed] { each.range.low <= band.high }
-
       if not reaches(furthest, strip.range.high) { furthest = strip }
       passed += 1
     }

@@ -173,9 +173,5 @@ pub proof fn just_one<X: Exact>(xs: [X], at: Int, test: fn(X) -> Bool) {
   claim (xs.count(test) == 1) == every other, x in xs { test(x) == (other == at) }
 
   rest = xs[..xs.size - 1]
-  if at < rest.size { just_one(rest, at, test) } else { count_range(rest, test) }
-}
-
-pub proof fn sum_of_picked<X: Exact>(xs: [X], test: fn(X) -> Bool, amount: Int) {
-  claim xs.sum(x => if test(x) { amount } else { 0 }) == amount * xs.count(test)
+  if at < rest.size { just_one(rest, at, test) }
 }

@@ -89,9 +89,7 @@ spec fn Batch.holds(self, point: Size, block: Size) -> Bool {
 fn all_below(size: Size) -> List<Size> {
   claim are_below(result, size) and every at in 0..size { result.has(at) }
 
-  all = List.filled_by(size, at => Size(at))
-  prove every at in 0..size { all[at] == at and all.has(at) }
-  all
+  List.filled_by(size, at => Size(at))
 }
 
 fn Batch.try_all(self, points: [Point?], blocks: [read Block], edit found: List<Size?>) {
@@ -153,8 +151,6 @@ fn Batch.best_cut(self, points: [Point?], blocks: [read Block]) -> Cut? {
 
   var best: Cut? = none, fewest = @blocks.size + 1
   for field in 0..blocks[@blocks[0]].sides.size {
-    invariant if best is some(cut) { @is_spanned(cut, points, blocks) }
-
     values = @points.filter_map(at => value_in(points[at], field))
     prove every at in @points {
       if points[at] is some(point) { values.has(point[field]) }

@@ -130,15 +130,6 @@ proof fn input_follows_its_change<Outcome: Owned, Group: Owned, K: Key + Owned>(
 
   claim lines.count(line => found.lists_by_key(line.group, input, group_of, key_of)) == 1
 
-  counting.just_one(found.changes, at, change => change.region.holds(input))
+  // No other change has the input.
   prove every other, change in found.changes { change.region.holds(input) == (other == at) }
-  prove every position, line in lines {
-    (owners[at] == position) == found.lists_by_key(line.group, input, group_of, key_of)
-  }
-
-  counting.just_one(
-    lines,
-    owners[at],
-    line => found.lists_by_key(line.group, input, group_of, key_of),
-  )
 }

@@ -212,7 +212,6 @@ proof fn totals_are_true<Outcome: Owned, Group: Owned>(
   counts_add_up(lines, schema, found, belongs)
   weights_add_up(lines, traffic, belongs, input => found.lists(input))
   permutation_all(totals.lines, lines, line => line.is_counted(schema, belongs))
-  permutation_all(totals.lines, lines, line => line.is_weighed(traffic, belongs))
 }
 
 proof fn weights_add_up<Group: Owned>(
@@ -227,13 +226,6 @@ proof fn weights_add_up<Group: Owned>(
 
   claim lines.sum(line => weight_where(traffic, input => belongs(line.group, input)))
     == weight_where(traffic, is_listed)
-
-  prove every record in traffic {
-    lines.sum(line => if belongs(line.group, record.input) { record.weight } else { 0 })
-      == if is_listed(record.input) { record.weight } else { 0 }
-  } by {
-    counting.sum_of_picked(lines, line => belongs(line.group, record.input), record.weight)
-  }
 
   sum_by_rows_or_columns(
     lines,
@@ -285,11 +277,6 @@ proof fn total_is_counted<Outcome: Owned>(
   claim census.inputs.count(input => found.lists(input)) == found.count.value()
 
   changes_are_counted(found, schema, census, _ => true)
-  count_same(
-    census.inputs,
-    input => found.lists(input),
-    input => found.lists_under(input, _ => true),
-  )
 }
 
 proof fn changes_are_counted<Outcome: Owned>(

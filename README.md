@@ -1,5 +1,5 @@
 # rulediff
-Compares two first-match rule lists, such as pricing or routing tables, by their effect. It returns the exact regions of input whose outcome changes. The regions don't overlap, and each has its old and new rule and outcome, an example and an exact count. It can also check that an edit changes nothing outside the region that you meant.
+Compares two first-match rule lists, such as pricing or routing tables, by their effect. It returns the exact regions of input whose outcome changes. The regions don't overlap, and each has its old and new rule and outcome, an example and an exact count. It can also check that an edit changes nothing outside the region that you meant, and sum up a report in a few lines, weighed by your real traffic.
 
 Add it to a Stet program with `stet add PATH/TO/THIS/FOLDER local/rulediff`.
 
@@ -57,6 +57,80 @@ demo/main.stet is a longer program, which catches a shipping offer that override
 | `example` | One of its inputs, as a Map from each field's name to `:integer(n)` or `:category(name)` |
 | `count` | The number of its inputs, as a `big.Nat`, which has no upper limit |
 
+## Summaries
+A summary divides a report's inputs into lines, and says how much of your traffic each one touches. The report can come from `compare`, or from an edit that escapes.
+
+```stet
+import local/rulediff {
+  Record, Rule, Schema, Value, at_most, category_field, compare, integer_field, one_of,
+  summarize_by_category,
+}
+
+fn sale(age: Int, day: Str, tickets: Int) -> Record {
+  input = Map<Text, Value>.of_pairs([("age", Value.integer(age)), ("day", Value.category(day))])
+  Record { input, weight: tickets }
+}
+
+fn main() {
+  schema = Schema.new([
+    integer_field("age", 0, 120),
+    category_field("day", ["weekday", "saturday", "sunday"]),
+  ])
+
+  child = Rule { when: [at_most("age", 11)], outcome: 5 }
+  youth = Rule { when: [at_most("age", 15)], outcome: 5 }
+  sunday = Rule { when: [one_of("day", ["sunday"])], outcome: 9 }
+  standard = Rule { outcome: 12 }
+  report = compare(schema, [child, sunday, standard], [sunday, youth, standard])
+
+  sales = [sale(30, "weekday", 500), sale(12, "saturday", 42), sale(11, "sunday", 25), sale(130, "sunday", 7)]
+  match summarize_by_category(schema, report, "day", sales) {
+    :complete(totals) => {
+      for line in totals.lines { Console.print("{line.group}: {line.count} inputs, {line.weight} tickets") }
+      sold = totals.traffic
+      Console.print("{sold.listed} tickets change price, and {sold.unlisted} don't")
+      Console.print("{sold.impossible} are impossible, in the records {sold.impossible_records}")
+    }
+    :incomplete(totals) => Console.print("at least {totals.traffic.listed} tickets change price")
+  }
+}
+```
+```text
+saturday: 4 inputs, 42 tickets
+sunday: 12 inputs, 25 tickets
+weekday: 4 inputs, 0 tickets
+67 tickets change price, and 500 don't
+7 are impossible, in the records [3]
+```
+
+| Call | A line's `group` |
+|-|-|
+| `summarize_by_rules(schema, report, traffic)` | The winners `before` and `after`, told apart by position. Either is none for no match |
+| `summarize_by_outcomes(schema, report, traffic)` | The outcomes `before` and `after`, or none for no match. For this call alone, an outcome has to be fit for a Map's key, so it can't hold a float or a Map |
+| `summarize_by_category(schema, report, field, traffic)` | A category's name |
+| `summarize_by_bands(schema, report, field, starts, traffic)` | A band of an integer field, from `low` to `high`. The bands cover the field, and a start at or below its lowest value, or above its highest, is ignored |
+
+`traffic` may be left out. Each `Record` has an input and a weight from 0 up, and repeated inputs all count. A summary is `:complete(totals)` or `:incomplete(totals)`, as its report is. In an incomplete one, the unlisted traffic may have changed too.
+
+| In `totals` | Is |
+|-|-|
+| `lines` | Each has its `group`, the `count` of the report's inputs in it, an `example`, the `weight` of its records, and the position of its `first_record` (from 0), if it has one. A line with no inputs is left out |
+| `count` | The report's count |
+| `traffic.listed`, `traffic.unlisted` | The weight of the records in the report's regions, and of the other possible ones |
+| `traffic.impossible`, `traffic.impossible_records` | The weight and the positions of the records that lack a field, or have a value that the schema doesn't allow. Extra fields are ignored |
+
+Counts and weights are `big.Nat`s. Lines come heaviest first, and then by larger count. Remaining ties keep the order in which the report first has them, or the field's own order.
+
+An unknown field, the other kind of field, starts that don't rise, a negative weight, or a region from a different schema fails with a `SummaryError`, which has the field's name or the fault's position.
+
+### How long a summary takes
+A summary takes no budget. With 500,000 records and the 100,000 regions of a repriced plain table (see below), each grouping takes under a second, even if every region spans all of 100,000 lines. These reports are slower with as many records, because it takes longer to find each record's region:
+- **Larger ones.** A million regions take 4 to 7 seconds in bench/summaries.stet.
+- **Regions with scattered values on several fields.** Each is looked at up to once for every combination of its ranges, and at worst for every record. In that benchmark, 3,375 regions with 20 ranges on each of three fields take 6 seconds.
+- **Dozens of fields.** 113,000 regions on 40 fields took 4 seconds.
+
+By rules and by outcomes, each change's outcomes are also copied, and by outcomes they're hashed too, so large ones take longer.
+
 ## The budget
 A few dozen rules can make more regions than would fit in memory, so the search stops after `budget` steps. A step is about one look at one range of values. The default is a billion, which took up to about 9 seconds and 1 GB in our trials with small outcomes and a few dozen fields at most. What an incomplete report lists is true, but it may leave out any number of changes, even if it's empty.
 
@@ -105,6 +179,14 @@ The exception is a report of more than about 3.8 million ranges, since each rang
 - `Schema.new` fails exactly when two fields have the same name or one has no values, and its error names such a field.
 - `compare` and `check_edit` fail exactly when a condition has one of the faults listed above. The rule or region that the error names really has that fault.
 
+**Summaries,** in each of the four groupings, of any report that `compare` or `check_edit` made with that schema:
+- Every input that the report lists belongs to exactly one line, and no other input to any. A line's count is the number of possible inputs that belong to it, however large, and its example is one of them. The lines add up to the report's count, which is the summary's.
+- A line's weight is the total of the records whose inputs belong to it, and `first_record` is the first of those. The listed, unlisted and impossible weights are exact, and add up to the whole traffic's. The lines add up to the listed weight, and `impossible_records` has just the impossible records, in order.
+- A summary is complete exactly when its report is.
+- Lines come heaviest first, and then by larger count.
+- A line by rules has the winners of one of the changes. A band runs from one start to just before the next, or from or to the field's end.
+- A bad grouping or a negative weight is always refused. Nothing is refused unless it really has the fault that the error names.
+
 **The budget:**
 - A report is incomplete, or a check undecided, exactly when the search asked for more steps than were left of your budget. It asks for none after that.
 - The search tries at most `budget + 1` pairs of rules, and makes at most `budget` comparisons of a block of inputs with a rule or an intended region that may hide it. Before each such comparison, it pays a step for every range in the two.
@@ -114,11 +196,11 @@ The exception is a report of more than about 3.8 million ranges, since each rang
 **Panics and ending:** nothing in the package panics, and every call ends.
 
 ### Where the proofs stop
-- They're checked for outcomes that are Ints, Texts and a sample variant (proved.stet). That an edit never escapes its own report is checked for Ints. meaning.stet and census.stet define their terms.
+- They're checked for outcomes that are Ints, Texts and a sample variant (proved.stet). That an edit never escapes its own report is checked for Ints. meaning.stet, census.stet and totals.stet define their terms.
 - They don't say how many steps a comparison needs, so they don't promise that any given budget is enough.
 - The limits on work count those operations, and aren't limits on time or memory. That each operation takes time in proportion to its ranges isn't proved, and the benchmarks only time whole calls. The budget doesn't cover reading or indexing the rules, choosing the pairs, the size of an outcome, or writing out the regions.
 - They don't cover running out of memory, or what happens inside your outcome's `==`.
-- A few indexes are still checked at run time, though they're proved never to fail. Stet doesn't carry those proofs over to an importer, so a program that says `must not panic` itself can't call `compare` or `check_edit`. One that says `must only panic explicitly` or `must terminate` can.
+- A few indexes are still checked at run time, though they're proved never to fail. Stet doesn't carry those proofs over to an importer, so a program that says `must not panic` itself can't call `compare` or `check_edit`, or make a summary. One that says `must only panic explicitly` or `must terminate` can.
 
 ## What's only tested
 - That a report is complete when the budget is ample, and that a larger budget only adds to a report.
@@ -128,6 +210,9 @@ The exception is a report of more than about 3.8 million ranges, since each rang
 - The order of the changes, and that an example has its region's lowest values.
 - That `conditions()` leaves out the fields that a region doesn't narrow, and all printed text, including that a printed list of categories reads back as the same names.
 - That reading a region doesn't go through all of a field's categories, and that two outcomes are only compared if their rules share an input.
+- That a summary refuses a region from a different schema. Schemas are told apart by a SHA-256 hash of their fields and values.
+- The order of a summary's lines that tie in weight and count, and which of several faults is named.
+- How long a summary takes. test/long_summaries.stet has 100,000 regions and 500,000 records.
 - That a program can add the package with no warning of a panic, and release it with an outcome type of its own (test/importer.sh).
 
-Reports are also compared with two plain models. One tries every input of a small schema, and the other draws schemas whose fields reach the ends of Int.
+Reports are also compared with two plain models. One tries every input of a small schema, and checks summaries too. The other draws schemas whose fields reach the ends of Int.

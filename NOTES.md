@@ -1,7 +1,14 @@
 # Notes
 
 ## Open questions about the spec
-None.
+A summary by groups can't give just the ticket's lines and keep rule 11 if a category with listed
+inputs is in two groups, or in none. The ticket doesn't mention either, so for now both are refused.
+1. **Should groups be able to share a category that changes?** The EU and the Nordics share Sweden.
+   Counting it in both would make the lines add up to more than the report, against rules 11 and 12.
+   Counting it in just the first would make the Nordics' line too low, with no sign of it.
+2. **Should the changes that are in no group get a line for "the rest"?** Leaving them out would hide
+   them from whoever approves the lines. Such a line would keep the rules, but needs a name and a
+   place among ties. Until then, the caller gives a group for the rest.
 
 ## Rules that must always hold
 1. Every input whose outcome changes is in a complete report, and no other input is in any report.
@@ -47,12 +54,17 @@ None.
 - Two outcomes are only compared if their rules share an input. That's charged the same whatever
   their size, so large outcomes make a step take longer.
 - A line by rules or by outcomes has the example of its first change. A line for a category or a
-  band has the lowest values that one of the regions has in it.
+  band has the lowest values that one of the regions has in it. A group's line has the example of
+  its earliest category with listed inputs, in the field's order.
+- A category that's listed twice in one group counts once. A group's name may be empty, or the same
+  as a category's.
 - A summary takes a schema to be a region's own if it has the same fields, with the same values, all
   in the same order. It needn't be the one that was passed to the comparison.
 - Starts that don't rise are refused even if they'd be ignored, and a negative weight even if its
   record is impossible.
-- If a summary has several faults, the error names the first: the grouping's, then a region's, and
-  then a weight's.
+- If a summary has several faults, the error names the first: the grouping's, then a region's,
+  then a weight's, and then the field's earliest category that has listed inputs and isn't in exactly
+  one group. Groups are checked in order, each one's name before its categories. Of a group's unknown
+  categories, the error names the one that sorts first, so their order makes no difference.
 - A summary doesn't check a report that its caller has altered, apart from its regions' schemas. It
   keeps that report's total, and a record in two overlapping regions counts in just one of them.

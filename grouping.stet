@@ -167,6 +167,12 @@ fn lines_of(schema: Schema, shares: [Share]) -> List<Line<Range>> {
   })
 }
 
+fn Schema.find_category_field(self, field: Str) -> Size fails SummaryError {
+  at = @axes.find_where(each => each.field.name == field) else fail :unknown_field(field)
+  if @axes[at].field.domain is not :categories(_) { fail :not_a_category_field(field) }
+  at
+}
+
 fn single_codes(categories: Size) -> List<Range> {
   claim are_bands(result)
     and every band in result { 0 <= band.low < categories and band.high == band.low }

@@ -16,7 +16,7 @@ pub module
 must not panic
 must terminate
 
-part schema, conditions, region, report, summary, grouping, traffic
+part schema, conditions, region, report, summary, grouping, category_groups, traffic
 part meaning, census, totals, proofs/weighing, proofs/by_key, proofs/by_field
 
 import big { Nat }

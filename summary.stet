@@ -28,7 +28,11 @@ pub type Summary<Group: Owned> = complete(Totals<Group>) | incomplete(Totals<Gro
 // The old and new winners, or outcomes. Either is none if no rule of that list matches.
 pub data Transition<T: Owned> { before: T?, after: T? }
 
-// Each has the field's name, or a position from 0 among the starts, the changes or the records.
+// Some of a field's categories, in any order. One that's listed twice counts once.
+pub data CategoryGroup { name: Text, categories: List<Text> }
+
+// Each Text is a field's or a category's name. Each Size is a position from 0, among the starts,
+// the changes, the records or the groups.
 pub type SummaryError =
   | unknown_field(Text)
   | not_an_integer_field(Text)
@@ -36,6 +40,10 @@ pub type SummaryError =
   | start_not_rising(Size)
   | foreign_region(Size)
   | negative_weight(Size)
+  | unknown_category(Text, Size)
+  | repeated_group(Size)
+  | category_in_no_group(Text)
+  | category_in_two_groups(Text, Size, Size)
 
 SummaryError is Shown {
   fn text(self) -> Text {
@@ -47,6 +55,12 @@ SummaryError is Shown {
       :start_not_rising(at) => "the start at index {at} isn't above the one before it"
       :foreign_region(at) => "the region at index {at} is from a different schema"
       :negative_weight(at) => "the record at index {at} has a negative weight"
+      :unknown_category(name, at) =>
+        "the group at index {at} has {name_text(name)}, which isn't a category of the field"
+      :repeated_group(at) => "the group at index {at} has the same name as an earlier one"
+      :category_in_no_group(name) => "{name_text(name)} has changes, but is in no group"
+      :category_in_two_groups(name, first, second) =>
+        "{name_text(name)} has changes, but is in two groups, at indexes {first} and {second}"
     }
   }
 }
@@ -172,9 +186,8 @@ pub fn summarize_by_category<Outcome: Owned>(
     )
   }
 
-  at = schema.axes.find_where(each => each.field.name == field) else fail :unknown_field(field)
+  at = schema.find_category_field(field)
   axis = schema.axes[at]
-  if axis.field.domain is not :categories(_) { fail :not_a_category_field(field) }
   by_code = summarize_by_field(schema, report, traffic, at, single_codes(axis.names.size))
   summary: Summary<Text> = match by_code {
     :complete(totals) => :complete(with_names(totals, axis.names))
@@ -194,6 +207,29 @@ pub fn summarize_by_category<Outcome: Owned>(
   }
 
   summary
+}
+
+// Has a line for each of your own groups of a field's categories. Ties keep the groups' order. If
+// the report lists an input, its category has to be in exactly one group, since the lines would
+// otherwise hide that change or count it twice.
+pub fn summarize_by_groups<Outcome: Owned>(
+  schema: Schema,
+  report: Report<Outcome>,
+  field: Str,
+  groups: [CategoryGroup],
+  traffic: [Record] = [],
+) -> Summary<Text> fails SummaryError {
+  at = schema.find_category_field(field)
+  axis = schema.axes[at]
+  check_groups(axis, groups)
+  blocks = checked_blocks(schema, report.found().changes)
+  placements = place(schema, blocks, traffic)
+  shares = shares_of(blocks, at, single_codes(axis.names.size))
+  owners = owners_of(shares, axis, groups)
+  var (lines, positions) = merge(schema, shares, owners, groups)
+  homes = lines_by_share(lines_by_band(placements, at, shares), positions)
+  weigh(edit lines, traffic, homes)
+  summary_of(report, lines, weights_of(traffic, placements))
 }
 
 // Has a line for each band of an integer field. The starts have to rise. The first band begins at

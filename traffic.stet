@@ -56,6 +56,11 @@ fn lines_by_band(placements: [Placement], field: Size, shares: [Share]) -> List<
   })
 }
 
+// Each listed record's line, given each record's share and each share's line.
+fn lines_by_share(shares: [Size?], positions: [Size]) -> List<Size?> {
+  shares.map(share => share.map(at => positions[at]))
+}
+
 // `homes` has the position of each listed record's line.
 fn weigh<Group: Owned>(edit lines: [Line<Group>], traffic: [Record], homes: [Size?]) {
   proved require are_weights(traffic) and homes.size == traffic.size

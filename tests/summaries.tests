@@ -1,8 +1,9 @@
 // Worked examples of summaries. A line is written as "group: count, weight, first record".
 import rulediff {
-  Change, Findings, Input, Range, Record, Report, Rule, Schema, Summary, SummaryError, Totals,
-  Transition, Value, Winner, at_least, at_most, category_field, check_edit, compare, integer_field,
-  one_of, summarize_by_bands, summarize_by_category, summarize_by_outcomes, summarize_by_rules,
+  CategoryGroup, Change, Findings, Input, Range, Record, Report, Rule, Schema, Summary,
+  SummaryError, Totals, Transition, Value, Winner, at_least, at_most, category_field, check_edit,
+  compare, integer_field, one_of, summarize_by_bands, summarize_by_category, summarize_by_groups,
+  summarize_by_outcomes, summarize_by_rules,
 }
 
 fn fares(oldest: Int = 120) -> Schema {
@@ -263,6 +264,121 @@ test "the grouping is checked first, then the regions, and then the weights" {
   expect summarize_by_category(fares(), report(), "day", refund) fails :negative_weight(0)
 }
 
+fn group(name: Str, take categories: List<Text>) -> CategoryGroup {
+  CategoryGroup { name, categories }
+}
+
+fn week_and_weekend() -> List<CategoryGroup> {
+  [group("week", ["weekday"]), group("weekend", ["saturday", "sunday"])]
+}
+
+fn grouped(found: Report<Int>, groups: [CategoryGroup], traffic: [Record] = []) -> Summary<Text> {
+  summarize_by_groups(fares(), found, "day", groups, traffic)
+}
+
+fn by_groups(found: Report<Int>, groups: [CategoryGroup], traffic: [Record]) -> List<Text> {
+  written(grouped(found, groups, traffic), name => name)
+}
+
+test "by groups, a line adds up its categories" {
+  expect by_groups(report(), week_and_weekend(), sales())
+    == ["weekend: 77, 87, record 1", "week: 9, 0, none", all_sales]
+}
+
+test "the order of a group's categories makes no difference, and nor does listing one twice" {
+  market = group("market", ["saturday"])
+  summary = grouped(report(), [market, group("quiet", ["sunday", "weekday"])], sales())
+  expect written(summary, name => name)
+    == ["quiet: 77, 45, record 2", "market: 9, 42, record 1", all_sales]
+  expect summary is :complete(totals) and totals.lines[0].example["day"] == :category("weekday")
+  expect grouped(report(), [market, group("quiet", ["weekday", "sunday"])], sales()) == summary
+  expect grouped(report(), [market, group("quiet", ["sunday", "weekday", "sunday"])], sales())
+    == summary
+}
+
+test "ties keep the groups' order, and a group with no categories has no line" {
+  groups = [
+    group("sat", ["saturday"]),
+    group("spare", []),
+    group("week", ["weekday"]),
+    group("sun", ["sunday"]),
+  ]
+  expect by_groups(report(), groups, [])
+    == ["sun: 68, 0, none", "sat: 9, 0, none", "week: 9, 0, none", no_sales]
+}
+
+// It has no changes on a sunday.
+fn escapes() -> Report<Int> {
+  :escapes(escaped) = check_edit(fares(), old_fares(), new_fares(), [[one_of("day", ["sunday"])]])
+    else panic("it should escape")
+  escaped
+}
+
+test "a group's line has just the inputs that the report lists" {
+  expect by_groups(escapes(), week_and_weekend(), sales()) == [
+    "weekend: 9, 42, record 1",
+    "week: 9, 0, none",
+    "complete: 18 inputs, 42 listed, 554 unlisted, 7 impossible at [5]",
+  ]
+  expect grouped(escapes(), week_and_weekend(), sales()) is :complete(totals)
+    and totals.lines[0].example["day"] == :category("saturday")
+  expect by_groups(
+    compare(fares(), old_fares(), new_fares(), budget: 0),
+    week_and_weekend(),
+    sales(),
+  ) == ["incomplete: 0 inputs, 0 listed, 596 unlisted, 7 impossible at [5]"]
+}
+
+test "bad groups are refused, even if the report has no changes" {
+  (found, week) = (each(report(), no_changes()), group("week", ["weekday"]))
+  groups = week_and_weekend()
+  expect summarize_by_groups(fares(), found, "colour", groups) fails :unknown_field("colour")
+  expect summarize_by_groups(fares(), found, "age", groups) fails :not_a_category_field("age")
+  expect grouped(found, [
+    week,
+    group("weekend", ["saturday", "sunday", "holiday"]),
+  ]) fails :unknown_category("holiday", 1)
+  expect grouped(found, [
+    week,
+    group("end", ["saturday"]),
+    group("end", ["sunday"]),
+  ]) fails :repeated_group(2)
+  expect grouped(found, [group("week", []), week]) fails :repeated_group(1)
+}
+
+test "the names of groups and of their categories are compared exactly" {
+  groups = [group("day", ["weekday"]), group("Day", ["saturday"]), group("", ["sunday"])]
+  expect by_groups(report(), groups, [])
+    == [": 68, 0, none", "day: 9, 0, none", "Day: 9, 0, none", no_sales]
+  expect grouped(report(), [group("end", ["Sunday"])]) fails :unknown_category("Sunday", 0)
+}
+
+test "the same unknown category is named in any order" {
+  expect grouped(report(), [group("off", ["easter", "yule"])]) fails :unknown_category("easter", 0)
+  expect grouped(report(), [group("off", ["yule", "easter"])]) fails :unknown_category("easter", 0)
+}
+
+test "a category may be in no group only if it has no changes" {
+  groups = [group("open", ["weekday", "saturday"])]
+  expect grouped(report(), groups) fails :category_in_no_group("sunday")
+  expect by_groups(escapes(), groups, sales())[0] == "open: 18, 42, record 1"
+  expect grouped(report(), []) fails :category_in_no_group("weekday")
+  expect grouped(no_changes(), []) is :complete(totals) and totals.lines.is_empty()
+}
+
+test "a category may be in two groups only if it has no changes" {
+  groups = week_and_weekend() + [group("rest", ["sunday"]), group("closed", ["sunday"])]
+  expect grouped(report(), groups) fails :category_in_two_groups("sunday", 1, 2)
+  expect grouped(escapes(), groups, sales()) == grouped(escapes(), week_and_weekend(), sales())
+}
+
+test "groups are checked first, and whether they divide up the changes last" {
+  (refund, twins) = ([sale(5, "sunday", -1)], [group("a", []), group("a", [])])
+  expect summarize_by_groups(fares(99), report(), "day", twins, refund) fails :repeated_group(1)
+  expect summarize_by_groups(fares(99), report(), "day", [], refund) fails :foreign_region(0)
+  expect grouped(report(), [], refund) fails :negative_weight(0)
+}
+
 fn message(error: SummaryError) -> Text { "{error}" }
 
 test message {
@@ -272,4 +388,13 @@ test message {
   :start_not_rising(1)         => "the start at index 1 isn't above the one before it"
   :foreign_region(0)           => "the region at index 0 is from a different schema"
   :negative_weight(3)          => "the record at index 3 has a negative weight"
+}
+
+test "an error in the groups says which and where" {
+  expect message(:unknown_category("bank holiday", 1))
+    == `the group at index 1 has "bank holiday", which isn't a category of the field`
+  expect message(:repeated_group(2)) == "the group at index 2 has the same name as an earlier one"
+  expect message(:category_in_no_group("sunday")) == "sunday has changes, but is in no group"
+  expect message(:category_in_two_groups("sunday", 1, 2))
+    == "sunday has changes, but is in two groups, at indexes 1 and 2"
 }

@@ -1,9 +1,10 @@
 // Compares reports and summaries with what's found by running both lists on every input of a small
 // schema.
 import rulediff {
-  Condition, Findings, Input, Range, Record, Report, Rule, Schema, Summary, Transition, Value,
-  Winner, category_field, check_edit, compare, in_ranges, integer_field, none_of, one_of,
-  summarize_by_bands, summarize_by_category, summarize_by_outcomes, summarize_by_rules,
+  CategoryGroup, Condition, Findings, Input, Range, Record, Report, Rule, Schema, Summary,
+  SummaryError, Transition, Value, Winner, category_field, check_edit, compare, in_ranges,
+  integer_field, none_of, one_of, summarize_by_bands, summarize_by_category, summarize_by_groups,
+  summarize_by_outcomes, summarize_by_rules,
 }
 
 // x and y are from -2 to 2, so a range can also reach past them, or miss them.
@@ -231,6 +232,10 @@ data Visit { x: End, y: End, color: Color, weight: Price }
 
 fn Visit.case(self) -> Case { Case { x: @x, y: @y, color: @color } }
 
+fn traffic_of(visits: [Visit]) -> List<Record> {
+  visits.map(visit => Record { input: input_of(visit.case()), weight: visit.weight })
+}
+
 // `groups` has at least the groups of the listed cases, first in the order that ties keep.
 fn expect_summary<Group: Owned + Copy + Equal>(
   summary: Summary<Group>,
@@ -296,7 +301,7 @@ fn expect_summaries(
   }
 
   listed = checked_cases(found, before, after)
-  traffic = visits.map(visit => Record { input: input_of(visit.case()), weight: visit.weight })
+  traffic = traffic_of(visits)
   expect_summary(
     summarize_by_rules(schema(), report, traffic),
     report,
@@ -341,14 +346,8 @@ fn expect_summaries(
 
 type ShortBudget = Int where 0 <= it <= 5_000
 
-test "summaries of a whole report, of one that's cut short, and of what escapes" (
-  before: Lines,
-  after: Lines,
-  region: Clauses,
-  visits: List<Visit>,
-  ends: Set<End>,
-  budget: ShortBudget,
-) {
+// The whole report, one that may be cut short, and the report of anything that escapes the region.
+fn reports_of(before: [Line], after: [Line], region: [Clause], budget: Size) -> List<Report<Int>> {
   (old_rules, new_rules) = (rules_of(before), rules_of(after))
   var reports: List<Report<Int>> = [
     compare(schema(), old_rules, new_rules),
@@ -358,6 +357,104 @@ test "summaries of a whole report, of one that's cut short, and of what escapes"
     reports.push(escaped)
   }
 
+  reports
+}
+
+test "summaries of a whole report, of one that's cut short, and of what escapes" (
+  before: Lines,
+  after: Lines,
+  region: Clauses,
+  visits: List<Visit>,
+  ends: Set<End>,
+  budget: ShortBudget,
+) {
   starts = ends.map(end => Int(end)).sorted()
-  for report in reports { expect_summaries(report, before, after, visits, starts) }
+  for report in reports_of(before, after, region, budget) {
+    expect_summaries(report, before, after, visits, starts)
+  }
+}
+
+// Groups of colors. Each color is dealt to one of four, and then a few slips may leave it in none,
+// in several, or twice in one.
+type Hand = Int where 0 <= it <= 3
+type Slip = add(Hand, Color) | empty(Hand)
+type Slips = List<Slip> where it.size <= 2
+
+fn groups_of(hands: [Hand; 3], slips: [Slip]) -> List<CategoryGroup> {
+  var groups = ["z", "red", "", "a"].map(name => CategoryGroup { name, categories: [] })
+  for color in Color.all { groups[hands[Int(color)]].categories.push(color.name) }
+  for slip in slips {
+    match slip {
+      :add(hand, color) => groups[hand].categories.push(color.name)
+      :empty(hand) => groups[hand].categories.clear()
+    }
+  }
+
+  groups
+}
+
+fn holders_of(color: Color, groups: [CategoryGroup]) -> List<Int> {
+  List.filled_by(groups.size, at => Int(at)).filter(at => groups[at].categories.has(color.name))
+}
+
+fn expect_groups(report: Report<Int>, listed: [Case], visits: [Visit], groups: [CategoryGroup]) {
+  traffic = traffic_of(visits)
+  for color in Color.all {
+    holders = holders_of(color, groups)
+    if holders.size == 1 or listed.all(case => case.color != color) { continue }
+    expected: SummaryError = match holders {
+      [first, second, ..] => :category_in_two_groups(color.name, first, second)
+      else => :category_in_no_group(color.name)
+    }
+
+    expect summarize_by_groups(schema(), report, "color", groups, traffic) fails error
+      and error == expected
+    return
+  }
+
+  summary = summarize_by_groups(schema(), report, "color", groups, traffic)
+  expect_summary(
+    summary,
+    report,
+    listed,
+    visits,
+    groups.map(group => group.name),
+    case => groups[holders_of(case.color, groups)[0]].name,
+  )
+
+  reversed = groups.map(group => CategoryGroup { ..group, categories: group.categories.reversed() })
+  expect summarize_by_groups(schema(), report, "color", reversed, traffic) == summary
+}
+
+test "summaries by groups, which may overlap or leave a category out" (
+  before: Lines,
+  after: Lines,
+  region: Clauses,
+  visits: List<Visit>,
+  hands: [Hand; 3],
+  slips: Slips,
+  budget: ShortBudget,
+) {
+  for report in reports_of(before, after, region, budget) {
+    listed = match report {
+      :complete(found) | :incomplete(found) => checked_cases(found, before, after)
+    }
+
+    expect_groups(report, listed, visits, groups_of(hands, []))
+    expect_groups(report, listed, visits, groups_of(hands, slips))
+  }
+}
+
+test "a group for each category gives the same summary as by category" (
+  before: Lines,
+  after: Lines,
+  region: Clauses,
+  visits: List<Visit>,
+  budget: ShortBudget,
+) {
+  groups = Color.all.map(color => CategoryGroup { name: color.name, categories: [color.name] })
+  for report in reports_of(before, after, region, budget) {
+    expect summarize_by_groups(schema(), report, "color", groups, traffic_of(visits))
+      == summarize_by_category(schema(), report, "color", traffic_of(visits))
+  }
 }

@@ -1,8 +1,8 @@
 // Sums up the 100,000 regions of repriced tables, with 500,000 records.
 import rulediff {
-  Line, Range, Record, Rule, Schema, Summary, Totals, Value, between, category_field, compare,
-  integer_field, summarize_by_bands, summarize_by_category, summarize_by_outcomes,
-  summarize_by_rules,
+  CategoryGroup, Line, Range, Record, Rule, Schema, Summary, Totals, Value, between, category_field,
+  compare, integer_field, summarize_by_bands, summarize_by_category, summarize_by_groups,
+  summarize_by_outcomes, summarize_by_rules,
 }
 import ./plain { Edit, Layout, Plan }
 
@@ -47,6 +47,14 @@ fn order(k: Int) -> Record {
 }
 
 fn first_order(rule: Int) -> Int { 2_500 * (rule % 200) + rule / 200 }
+
+// Group j has the items whose number is j, modulo the number of groups.
+fn dealt_into(groups: Size) -> List<CategoryGroup> {
+  List.filled_by(groups, j => CategoryGroup {
+    name: "g{j}",
+    categories: List.filled_by(size / groups, round => "c{round * groups + j}"),
+  })
+}
 
 fn timed<Group: Owned, E>(title: Str, summarize: fn() -> Summary<Group> fails E) -> Totals<Group> {
   start = Clock.monotonic()
@@ -106,6 +114,18 @@ fn group_in_each_way() {
       and line.example["item"] == :category("c{at}")
       and line.first_record == at,
   )
+
+  for count in [1, 1_000, size] {
+    groups = dealt_into(count)
+    check_even(
+      "by groups of {size / count}",
+      count,
+      () => summarize_by_groups(schema, report, "item", groups, orders),
+      (at, line) => line.group == "g{at}"
+        and line.example["item"] == :category("c{at}")
+        and line.first_record == at,
+    )
+  }
 
   zones = List.filled_by(500, n => n + 1)
   check_even(

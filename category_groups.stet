@@ -2,8 +2,23 @@
 part of rulediff
 
 fn check_groups(axis: Axis, groups: [CategoryGroup]) fails SummaryError {
+  proved require axis.field.domain is :categories(_)
+  claim if succeeds {
+    axis.field.domain is :categories(known) and are_groups_of(groups, known)
+  }
+
+  claim if fails error {
+    axis.field.domain is :categories(known) and is_bad_group(error, groups, known)
+  }
+
   var names = Set<Text>()
   for at, group in groups {
+    invariant every name: Text {
+      names.has(name) == any done in groups[..at] { done.name == name }
+    }
+
+    invariant axis.field.domain is :categories(known) and are_groups_of(groups[..at], known)
+
     if not names.add(group.name) { fail :repeated_group(at) }
 
     // Naming the least keeps the error the same in any order of the categories.
@@ -12,13 +27,54 @@ fn check_groups(axis: Axis, groups: [CategoryGroup]) fails SummaryError {
   }
 }
 
+// A share for each of the field's categories that the blocks have.
+fn category_shares(schema: Schema, blocks: [read Block], field: Size) -> List<Share> {
+  proved require field < schema.axes.size and schema.axes[field].field.domain is :categories(_)
+  proved require every block in blocks { fits(block, schema) }
+  claim are_shares(result, blocks, field) and are_single(result, schema.axes[field])
+  claim every share in result { schema.everything().holds(share.example) }
+
+  bands = single_codes(schema.axes[field].names.size)
+  prove schema.is_cut_into(field, bands)
+  shares_of(blocks, field, bands)
+}
+
 // The positions of the first two groups that have a category.
 type Membership { first: Size, second: Size? = none }
 
+// Whether it's the category's membership of the first few groups.
+spec fn is_membership(
+  membership: Membership?,
+  category: Text,
+  groups: [CategoryGroup],
+  done: Int,
+) -> Bool {
+  require 0 <= done <= groups.size
+
+  known = membership else return every at in 0..done { not groups[at].categories.has(category) }
+  known.first < done and groups[known.first].categories.has(category) and match known.second {
+    some(second) => known.first < second < done and groups[second].categories.has(category)
+    none => every at in 0..done { at == known.first or not groups[at].categories.has(category) }
+  }
+}
+
 fn memberships_of(groups: [CategoryGroup]) -> Map<Text, Membership> {
+  claim every name: Text { is_membership(result.get(name), name, groups, groups.size) }
+
   var memberships = Map<Text, Membership>()
   for at, group in groups {
-    for category in group.categories {
+    invariant every name: Text { is_membership(memberships.get(name), name, groups, at) }
+
+    for seen, category in group.categories {
+      invariant every name: Text {
+        is_membership(
+          memberships.get(name),
+          name,
+          groups,
+          at + Int(group.categories[..seen].has(name)),
+        )
+      }
+
       edit membership = memberships.get_or_insert(category, Membership { first: at })
       if membership.first != at and membership.second is none { membership.second = at }
     }
@@ -27,12 +83,20 @@ fn memberships_of(groups: [CategoryGroup]) -> Map<Text, Membership> {
   memberships
 }
 
-// The position of each share's group. Each share is of one category.
+// The position of each share's group.
 fn owners_of(shares: [Share], axis: Axis, groups: [CategoryGroup]) -> List<Size>
     fails SummaryError {
+  proved require are_single(shares, axis)
+  claim if succeeds { are_owners(result, shares, axis, groups) }
+  claim if fails error {
+    any share in shares { is_gap_or_overlap(error, groups, axis.names[share.band.low]) }
+  }
+
   memberships = memberships_of(groups)
   var owners = List<Size>()
-  for share in shares {
+  for at, share in shares {
+    invariant are_owners(owners, shares[..at], axis, groups)
+
     category = axis.names[share.band.low]
     membership = memberships.get(category) else fail :category_in_no_group(category)
     if membership.second is some(second) {
@@ -53,9 +117,23 @@ fn merge(
   owners: [Size],
   groups: [CategoryGroup],
 ) -> (List<Line<Text>>, List<Size>) {
+  proved require owners.size == shares.size and are_below(owners, groups.size)
+  proved require groups.all_distinct(group => group.name)
+  proved require every share in shares { schema.everything().holds(share.example) }
+  claim are_merged(result.0, result.1, schema, shares, owners, groups)
+
   pools = pools_of(shares, owners)
   var lines = List<Line<Text>>(), positions = List<Size>()
   for at, group in groups {
+    invariant positions.size == at and every done in 0..at {
+      if pools.has(done) {
+        positions[done] < lines.size and lines[positions[done]].group == groups[done].name
+      }
+    }
+
+    invariant lines.all_distinct(line => line.group)
+    invariant every line in lines { is_pooled(line, schema, shares, owners, groups[..at]) }
+
     positions.push(lines.size)
     pool = pools.get(at) else continue
     example = schema.input_at(shares[pool.first_share].example)
@@ -68,10 +146,24 @@ fn merge(
 // The shares of a group that has some.
 type Pool { count: Nat, first_share: Size }
 
+spec fn is_pool(pool: Pool?, owner: Int, shares: [Share], owners: [Size], done: Int) -> Bool {
+  require 0 <= done <= owners.size
+
+  (pool?.count.value() else 0) == count_owned(shares, owners, done, owner)
+    and pool?.first_share == owners[..done].find_where(each => each == owner)
+}
+
 // The pools by their groups' positions.
 fn pools_of(shares: [Share], owners: [Size]) -> Map<Size, Pool> {
+  proved require owners.size == shares.size
+  claim every owner: Size {
+    is_pool(result.get(owner), owner, shares, owners, shares.size)
+  }
+
   var pools = Map<Size, Pool>()
   for at, share in shares {
+    invariant every owner: Size { is_pool(pools.get(owner), owner, shares, owners, at) }
+
     edit pool = pools.get_or_insert(owners[at], Pool { count: Nat.zero(), first_share: at })
     pool.count = pool.count.add(share.count)
   }

@@ -168,6 +168,8 @@ fn lines_of(schema: Schema, shares: [Share]) -> List<Line<Range>> {
 }
 
 fn Schema.find_category_field(self, field: Str) -> Size fails SummaryError {
+  claim if succeeds { result < @axes.size }
+
   at = @axes.find_where(each => each.field.name == field) else fail :unknown_field(field)
   if @axes[at].field.domain is not :categories(_) { fail :not_a_category_field(field) }
   at

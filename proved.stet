@@ -1,7 +1,8 @@
 // Claims about several calls together. The package's users can't import this file.
 import ./rulediff {
-  Condition, Record, Report, Rule, Schema, Verdict, are_understood, check_edit, compare,
-  summarize_by_bands, summarize_by_category, summarize_by_outcomes, summarize_by_rules,
+  CategoryGroup, Condition, Record, Report, Rule, Schema, Verdict, are_understood, check_edit,
+  compare, summarize_by_bands, summarize_by_category, summarize_by_groups, summarize_by_outcomes,
+  summarize_by_rules,
 }
 
 // Checks an edit against the regions of its own report. Returns none if that report is incomplete.
@@ -61,11 +62,12 @@ pub fn with_summaries(
   reports: (Report<Int>, Report<Text>, Report<Route>),
   field: Str,
   starts: [Int],
+  groups: [CategoryGroup],
   traffic: [Record],
 ) {
-  summarize_in_each_way(schema, reports.0, field, starts, traffic)
-  summarize_in_each_way(schema, reports.1, field, starts, traffic)
-  summarize_in_each_way(schema, reports.2, field, starts, traffic)
+  summarize_in_each_way(schema, reports.0, field, starts, groups, traffic)
+  summarize_in_each_way(schema, reports.1, field, starts, groups, traffic)
+  summarize_in_each_way(schema, reports.2, field, starts, groups, traffic)
 }
 
 fn summarize_in_each_way<Outcome: Owned + Copy + Key>(
@@ -73,10 +75,12 @@ fn summarize_in_each_way<Outcome: Owned + Copy + Key>(
   report: Report<Outcome>,
   field: Str,
   starts: [Int],
+  groups: [CategoryGroup],
   traffic: [Record],
 ) {
   _ = summarize_by_rules(schema, report, traffic) catch _ {}
   _ = summarize_by_outcomes(schema, report, traffic) catch _ {}
   _ = summarize_by_category(schema, report, field, traffic) catch _ {}
+  _ = summarize_by_groups(schema, report, field, groups, traffic) catch _ {}
   _ = summarize_by_bands(schema, report, field, starts, traffic) catch _ {}
 }

@@ -17,7 +17,7 @@ must not panic
 must terminate
 
 part schema, conditions, region, report, summary, grouping, category_groups, traffic
-part meaning, census, totals, proofs/weighing, proofs/by_key, proofs/by_field
+part meaning, census, totals, proofs/weighing, proofs/by_key, proofs/by_field, proofs/by_groups
 
 import big { Nat }
 import json

@@ -219,17 +219,79 @@ pub fn summarize_by_groups<Outcome: Owned>(
   groups: [CategoryGroup],
   traffic: [Record] = [],
 ) -> Summary<Text> fails SummaryError {
+  spec found = report.findings()
+
+  claim if fails error {
+    match error {
+      :unknown_field(name) => name == field and schema.domain_of(field) is none
+      :not_a_category_field(name) => name == field and schema.domain_of(field) is :integers(_)
+      :unknown_category(_, _) | :repeated_group(_) =>
+        schema.domain_of(field) is :categories(known) and is_bad_group(error, groups, known)
+      :category_in_no_group(name) | :category_in_two_groups(name, _, _) => is_gap_or_overlap(
+        error, groups, name,
+      ) and if found.is_sound(schema) { found.has_category(field, name) }
+      else => is_true_fault(error, schema, found, traffic)
+    }
+  }
+
+  claim if succeeds {
+    schema.domain_of(field) is :categories(known) and are_groups_of(groups, known)
+  }
+
+  claim if succeeds {
+    result.is_true(
+      schema,
+      report,
+      traffic,
+      (name, input) => found.lists_in_group(field, groups, name, input),
+    )
+  }
+
+  // No group loses its line to another that has the same category.
+  claim if succeeds and found.is_sound(schema) {
+    has_each_group(result.totals().lines, found, field, groups)
+  }
+
   at = schema.find_category_field(field)
   axis = schema.axes[at]
   check_groups(axis, groups)
   blocks = checked_blocks(schema, report.found().changes)
   placements = place(schema, blocks, traffic)
-  shares = shares_of(blocks, at, single_codes(axis.names.size))
+  shares = category_shares(schema, blocks, at)
+  proof if found.is_sound(schema) {
+    categories_share_out(shares, schema, found, blocks, at)
+    shares_have_changes(shares, schema, found, blocks, at, axis)
+  }
+
   owners = owners_of(shares, axis, groups)
   var (lines, positions) = merge(schema, shares, owners, groups)
-  homes = lines_by_share(lines_by_band(placements, at, shares), positions)
+  visited = lines_by_band(placements, at, shares)
+  homes = lines_by_share(visited, positions)
+  spec unweighed = lines
   weigh(edit lines, traffic, homes)
-  summary_of(report, lines, weights_of(traffic, placements))
+  spec weighed = lines
+  summary = summary_of(report, lines, weights_of(traffic, placements))
+  proof if found.is_sound(schema) {
+    visits_are_true(visited, schema, found, traffic, blocks, placements, at, shares)
+    groups_divide(
+      unweighed, homes, schema, found, traffic, field, axis, shares, owners, groups, positions,
+      visited,
+    )
+    weights_are_true(summary.totals().traffic, schema, found, traffic, blocks, placements)
+    totals_are_true(
+      summary.totals(),
+      weighed,
+      unweighed,
+      homes,
+      schema,
+      found,
+      traffic,
+      (name, input) => found.lists_in_group(field, groups, name, input),
+    )
+    keeps_each_group(summary.totals().lines, weighed, unweighed, found, field, groups)
+  }
+
+  summary
 }
 
 // Has a line for each band of an integer field. The starts have to rise. The first band begins at

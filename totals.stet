@@ -60,6 +60,73 @@ pub spec fn Findings.lists_in_category(self, field: Str, category: Text, input: 
   @lists(input) and input.get(field) is some(:category(name)) and name == category
 }
 
+pub spec fn Findings.lists_in_group(
+  self,
+  field: Str,
+  groups: [CategoryGroup],
+  name: Text,
+  input: Input,
+) -> Bool {
+  @lists(input)
+    and input.get(field) is some(:category(category))
+    and any group in groups { group.name == name and group.categories.has(category) }
+}
+
+// Whether every group that has a listed input has a line.
+pub spec fn has_each_group<Outcome: Owned>(
+  lines: [Line<Text>],
+  found: Findings<Outcome>,
+  field: Str,
+  groups: [CategoryGroup],
+) -> Bool {
+  every group in groups {
+    every input: Input {
+      if found.lists_in_group(field, groups, group.name, input) {
+        any line in lines { line.group == group.name }
+      }
+    }
+  }
+}
+
+pub spec fn Findings.has_category(self, field: Str, category: Text) -> Bool {
+  any input: Input { @lists_in_category(field, category, input) }
+}
+
+// Whether the groups have different names, and only these categories.
+pub spec fn are_groups_of(groups: [CategoryGroup], known: [Text]) -> Bool {
+  groups.all_distinct(group => group.name) and every group in groups {
+    every category in group.categories { known.has(category) }
+  }
+}
+
+// Whether the group that the error names has that fault.
+pub spec fn is_bad_group(error: SummaryError, groups: [CategoryGroup], known: [Text]) -> Bool {
+  match error {
+    :unknown_category(name, at) =>
+      at < groups.size and groups[at].categories.has(name) and not known.has(name)
+    :repeated_group(at) => at < groups.size
+      and any earlier in groups[..at] { earlier.name == groups[at].name }
+    else => false
+  }
+}
+
+// Whether the error names this category, which really is in no group, or in those two.
+pub spec fn is_gap_or_overlap(
+  error: SummaryError,
+  groups: [CategoryGroup],
+  category: Text,
+) -> Bool {
+  match error {
+    :category_in_no_group(name) => name == category
+      and every group in groups { not group.categories.has(name) }
+    :category_in_two_groups(name, first, second) => name == category
+      and first < second < groups.size
+      and groups[first].categories.has(name)
+      and groups[second].categories.has(name)
+    else => false
+  }
+}
+
 pub spec fn Findings.lists_in_band(self, field: Str, band: Range, input: Input) -> Bool {
   @lists(input) and input.get(field) is some(:integer(number)) and band.low <= number <= band.high
 }

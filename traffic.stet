@@ -49,6 +49,9 @@ fn lines_by_band(placements: [Placement], field: Size, shares: [Share]) -> List<
   }
 
   claim follow_bands(result, placements, field, shares)
+  claim every home in result {
+    if home is some(at) { at < shares.size }
+  }
 
   placements.map(placement => {
     :listed(_, point) = placement else return none
@@ -57,8 +60,14 @@ fn lines_by_band(placements: [Placement], field: Size, shares: [Share]) -> List<
 }
 
 // Each listed record's line, given each record's share and each share's line.
-fn lines_by_share(shares: [Size?], positions: [Size]) -> List<Size?> {
-  shares.map(share => share.map(at => positions[at]))
+fn lines_by_share(visited: [Size?], positions: [Size]) -> List<Size?> {
+  proved require every share in visited {
+    if share is some(at) { at < positions.size }
+  }
+
+  claim follow_shares(result, visited, positions)
+
+  visited.map(share => share.map(at => positions[at]))
 }
 
 // `homes` has the position of each listed record's line.

@@ -13,8 +13,9 @@ if grep -i -E 'unproved|not proved|may not terminate' "$work/added"; then exit 1
 
 cat >src/main.stet <<'STET'
 import local/rulediff {
-  Record, Rule, Schema, Summary, Value, at_most, category_field, check_edit, compare, integer_field,
-  summarize_by_bands, summarize_by_category, summarize_by_outcomes, summarize_by_rules,
+  CategoryGroup, Record, Rule, Schema, Summary, Value, at_most, category_field, check_edit, compare,
+  integer_field, summarize_by_bands, summarize_by_category, summarize_by_groups,
+  summarize_by_outcomes, summarize_by_rules,
 }
 
 type Action = drop | both(Action, Action) | sample(F64) | headers(Map<Text, Text>)
@@ -34,6 +35,8 @@ fn print_summaries() {
   print_lines(summarize_by_rules(schema, sampled, traffic))
   print_lines(summarize_by_category(schema, sampled, "kind", traffic))
   print_lines(summarize_by_bands(schema, sampled, "port", [3], traffic))
+  groups = [CategoryGroup { name: "ip", categories: ["udp", "tcp"] }]
+  print_lines(summarize_by_groups(schema, sampled, "kind", groups, traffic))
 
   routed = compare(schema, [], [Rule { outcome: Target { host: "a", ports: [80] } }])
   print_lines(summarize_by_outcomes(schema, routed, traffic))
@@ -62,5 +65,6 @@ confined
 20 weigh 7
 10 weigh 7, 10 weigh 0
 6 weigh 7, 14 weigh 0
+20 weigh 7
 20 weigh 7
 TEXT

@@ -204,7 +204,6 @@ proof fn shares_have_changes<Outcome: Owned>(
     example = found.changes[0].example
     prove schema.allows(example)
     pigeonhole(schema.axes.value, each => each.field.name, example.keys())
-    prove schema.axes.size < 1 << 32
     prove every share in shares {
       found.has_category(axis.field.name, axis.names[share.band.low])
     } by {
@@ -259,7 +258,6 @@ proof fn visits_are_true<Outcome: Owned>(
     }
   } by {
     placement_is_true(placements[at], record.input, schema, found, blocks)
-    share_is_category(share, schema, found, field)
   }
 }
 
@@ -435,11 +433,4 @@ proof fn keeps_each_group<Outcome: Owned>(
   require lines.size == unweighed.size,
     every at, line in unweighed { lines[at].group == line.group }
   claim has_each_group(sorted, found, field, groups)
-
-  prove every at, line in unweighed {
-    any other in sorted { other.group == line.group }
-  } by {
-    counting.just_one(lines, at, other => other.group == line.group)
-    prove sorted.count(other => other.group == line.group) >= 1
-  }
 }

@@ -108,6 +108,7 @@ weekday: 4 inputs, 0 tickets
 | `summarize_by_rules(schema, report, traffic)` | The winners `before` and `after`, told apart by position. Either is none for no match |
 | `summarize_by_outcomes(schema, report, traffic)` | The outcomes `before` and `after`, or none for no match. For this call alone, an outcome has to be fit for a Map's key, so it can't hold a float or a Map |
 | `summarize_by_category(schema, report, field, traffic)` | A category's name |
+| `summarize_by_groups(schema, report, field, groups, traffic)` | The name of one of [your own groups](#your-own-groups-of-categories) of a field's categories |
 | `summarize_by_bands(schema, report, field, starts, traffic)` | A band of an integer field, from `low` to `high`. The bands cover the field, and a start at or below its lowest value, or above its highest, is ignored |
 
 `traffic` may be left out. Each `Record` has an input and a weight from 0 up, and repeated inputs all count. A summary is `:complete(totals)` or `:incomplete(totals)`, as its report is. In an incomplete one, the unlisted traffic may have changed too.
@@ -119,9 +120,42 @@ weekday: 4 inputs, 0 tickets
 | `traffic.listed`, `traffic.unlisted` | The weight of the records in the report's regions, and of the other possible ones |
 | `traffic.impossible`, `traffic.impossible_records` | The weight and the positions of the records that lack a field, or have a value that the schema doesn't allow. Extra fields are ignored |
 
-Counts and weights are `big.Nat`s. Lines come heaviest first, and then by larger count. Remaining ties keep the order in which the report first has them, or the field's own order.
+Counts and weights are `big.Nat`s. Lines come heaviest first, and then by larger count. Remaining ties keep the order in which the report first has them, the field's own order, or the order of your groups.
 
 An unknown field, the other kind of field, starts that don't rise, a negative weight, or a region from a different schema fails with a `SummaryError`, which has the field's name or the fault's position.
+
+### Your own groups of categories
+`summarize_by_groups` has a line for each of your groups, such as markets of countries. With the program above, once it imports that and `CategoryGroup`:
+
+```stet
+  groups = [
+    CategoryGroup { name: "week", categories: ["weekday"] },
+    CategoryGroup { name: "weekend", categories: ["saturday", "sunday"] },
+  ]
+  match summarize_by_groups(schema, report, "day", groups, sales) {
+    :complete(totals) => for line in totals.lines {
+      Console.print("{line.group}: {line.count} inputs, {line.weight} tickets")
+    }
+    :incomplete(_) => Console.print("out of budget")
+  }
+```
+```text
+weekend: 16 inputs, 67 tickets
+week: 4 inputs, 0 tickets
+```
+
+A group's line stands for the report's inputs that have one of its categories. Those may be in any order, and one that's listed twice counts once. A group with no such inputs, or with no categories, has no line. Names are compared exactly.
+
+**A category that has changes in the report must be in exactly one group,** or the lines would hide those changes or count them twice. So if Sweden changes, put it in either the EU or the Nordics, and give the remaining countries a group too. A category with no changes may be in any number of groups, or in none.
+
+| `SummaryError` | Means |
+|-|-|
+| `:unknown_category(name, group)` | The field doesn't have that category |
+| `:repeated_group(group)` | An earlier group has the same name |
+| `:category_in_no_group(name)` | That category has changes, but is in no group |
+| `:category_in_two_groups(name, group, later_group)` | That category has changes, and is in both groups |
+
+Groups are given by position, from 0. The first two faults, like an unknown or an integer field, are refused even if the report has no changes.
 
 ### How long a summary takes
 A summary takes no budget. With 500,000 records and the 100,000 regions of a repriced plain table (see below), each grouping takes under a second, even if every region spans all of 100,000 lines. These reports are slower with as many records, because it takes longer to find each record's region:
@@ -179,12 +213,13 @@ The exception is a report of more than about 3.8 million ranges, since each rang
 - `Schema.new` fails exactly when two fields have the same name or one has no values, and its error names such a field.
 - `compare` and `check_edit` fail exactly when a condition has one of the faults listed above. The rule or region that the error names really has that fault.
 
-**Summaries,** in each of the four groupings, of any report that `compare` or `check_edit` made with that schema:
+**Summaries,** in each of the five groupings, of any report that `compare` or `check_edit` made with that schema:
 - Every input that the report lists belongs to exactly one line, and no other input to any. A line's count is the number of possible inputs that belong to it, however large, and its example is one of them. The lines add up to the report's count, which is the summary's.
 - A line's weight is the total of the records whose inputs belong to it, and `first_record` is the first of those. The listed, unlisted and impossible weights are exact, and add up to the whole traffic's. The lines add up to the listed weight, and `impossible_records` has just the impossible records, in order.
 - A summary is complete exactly when its report is.
 - Lines come heaviest first, and then by larger count.
 - A line by rules has the winners of one of the changes. A band runs from one start to just before the next, or from or to the field's end.
+- A line by groups has just the listed inputs with one of its group's categories, and every group with such an input has a line. So a listed input whose category is in no group, or in two, is always refused.
 - A bad grouping or a negative weight is always refused. Nothing is refused unless it really has the fault that the error names.
 
 **The budget:**
@@ -212,6 +247,7 @@ The exception is a report of more than about 3.8 million ranges, since each rang
 - That reading a region doesn't go through all of a field's categories, and that two outcomes are only compared if their rules share an input.
 - That a summary refuses a region from a different schema. Schemas are told apart by a SHA-256 hash of their fields and values.
 - The order of a summary's lines that tie in weight and count, and which of several faults is named.
+- That a group for each category gives the very same summary as by category, and that the order of a group's categories makes no difference. The proofs settle each line's count, weight and first record, but not the choice of its example or the order of ties.
 - How long a summary takes. test/long_summaries.stet has 100,000 regions and 500,000 records.
 - That a program can add the package with no warning of a panic, and release it with an outcome type of its own (test/importer.sh).
 

@@ -41,7 +41,7 @@ demo/main.stet is a longer program, which catches a shipping offer that override
 
 ## What you give it
 - **A `Schema`** lists the fields. Every combination of their values is a possible input.
-- **A `Rule`** matches the inputs that meet all the conditions in `when`, so one with none matches everything. Its outcome can be of any type that owns its data, and can be copied and compared with `==`.
+- **A `Rule`** matches the inputs that meet all the conditions in `when`, so one with none matches everything. Its outcome can be of any type that owns its data, and can be copied and compared with `==`. A NaN differs even from itself, so it always counts as a change.
 - **Conditions** on an integer are `between`, `at_least`, `at_most` and `in_ranges`, which include both ends. Those on a category are `one_of` and `none_of`. An unknown field or category, a test for the other kind of field, or a backwards range fails with a `RuleError` that says where it is.
 
 ## What you get
@@ -178,7 +178,7 @@ These times are from bench/main.stet, with the default budget, on made-up price 
 | Every rule cut in two | 50 ms | incomplete | incomplete |
 
 ### Long plain tables
-Some rules are a *grid* if each has one range, one category or no condition on each field, no two share an input, and on each field any two have the same values or none in common. A grid may have holes, and be in any order. A *plain table* is a grid of up to 100,000 rules on up to three fields. It may have one more such rule above it that overlaps the others, as a ban does, and a default below it.
+Some rules are a *grid* if each has one range, one category or no condition on each field, no two share an input, and on each field any two have the same values or none in common. A grid may have holes, and be in any order. A *plain table* is a grid of up to 100,000 rules, in a schema of up to three fields. It may have one more such rule above it that overlaps the others, as a ban does, and a default below it.
 
 The default budget is enough for these, with the one exception below, and their time grows about with the table's length:
 - **Comparing two plain tables** with the same ban and default, where each rule of either grid shares inputs with at most two of the other. So any number of rules may be repriced, reordered, added or removed.
@@ -200,41 +200,44 @@ The exception is a report of more than about 3.8 million ranges, since each rang
 - **Thousands of fields.** Every rule takes room for every field, so 10,000 rules on 1,000 fields took 1.2 GB before the first step. One rule on 15,000 fields took 8 GB.
 
 ## What's proved
+These are proved for outcomes that are Ints, Texts or a sample variant (proved.stet). Other types, such as floats, Decimals and your own records, run the same code, but the proofs aren't checked for them.
+
 **Reports,** for every schema, pair of lists and budget:
-- In a complete report, an input is in a region exactly when it's a possible input whose outcome differs. So a rewrite that keeps every outcome has no regions. Outcomes are compared with `==`, so a NaN differs even from itself.
+- In a complete report, an input is in a region exactly when it's a possible input whose outcome differs. So a rewrite that keeps every outcome has no regions. Inputs that the schema doesn't allow are never compared.
 - No input is in two regions, and an incomplete report has no input whose outcome is the same.
 - A change names the rules and outcomes that win on every input of its region, and its example is in that region.
 - A region's count is the number of possible inputs in it, however large. The total is the sum of those counts, and in a complete report it's the number of inputs that change.
-- `:confined` means that nothing changes outside the intended regions. `:escapes` comes with an example that does, and the points above hold of its report, for the inputs outside those regions.
-- The schema accepts a region's `conditions()`, and among the possible inputs they match just those that the region has. So an edit never escapes the regions of its own complete report.
+- `:confined` means that no possible input changes outside the intended regions. `:escapes` comes with an example that does, and the points above hold of its report, for the inputs outside those regions.
+- The schema accepts a region's `conditions()`, and among the possible inputs they match just those that the region has. So an edit never escapes the regions of its own complete report, though that check may be `:undecided`.
 
 **What you give it:**
 - `integer_field` and `category_field` allow just the values that you name. `between`, `at_least`, `at_most`, `in_ranges`, `one_of` and `none_of` match just the values that they say, up to the ends of Int.
 - `Schema.new` fails exactly when two fields have the same name or one has no values, and its error names such a field.
 - `compare` and `check_edit` fail exactly when a condition has one of the faults listed above. The rule or region that the error names really has that fault.
 
-**Summaries,** in each of the five groupings, of any report that `compare` or `check_edit` made with that schema:
-- Every input that the report lists belongs to exactly one line, and no other input to any. A line's count is the number of possible inputs that belong to it, however large, and its example is one of them. The lines add up to the report's count, which is the summary's.
+**Summaries,** in each of the five groupings, of any report that `compare` or `check_edit` made with that schema, and that you haven't altered:
+- Every input that the report lists belongs to exactly one line, and no other input to any. A line's count is the number of possible inputs that belong to it, however large, and its example is one of them. The summary has the report's count, and its lines add up to that.
 - A line's weight is the total of the records whose inputs belong to it, and `first_record` is the first of those. The listed, unlisted and impossible weights are exact, and add up to the whole traffic's. The lines add up to the listed weight, and `impossible_records` has just the impossible records, in order.
-- A summary is complete exactly when its report is.
+- A summary is complete exactly when its report is. Unlisted traffic is only known to be unchanged for a complete report from `compare`. In a summary of what escapes, it includes the traffic that changes inside the intended regions.
 - Lines come heaviest first, and then by larger count.
 - A line by rules has the winners of one of the changes. A band runs from one start to just before the next, or from or to the field's end.
-- A line by groups has just the listed inputs with one of its group's categories, and every group with such an input has a line. So a listed input whose category is in no group, or in two, is always refused.
-- A bad grouping or a negative weight is always refused. Nothing is refused unless it really has the fault that the error names.
+- A line by groups has just the listed inputs with one of its group's categories, and every group with such an input has a line. The call is always refused if a listed input's category is in no group, or in two.
+- These are always refused too: an unknown field, the other kind of field, starts that don't rise, an unknown category, a repeated group name and a negative weight. Nothing is refused unless it really has the fault that the error names.
 
 **The budget:**
-- A report is incomplete, or a check undecided, exactly when the search asked for more steps than were left of your budget. It asks for none after that.
-- The search tries at most `budget + 1` pairs of rules, and makes at most `budget` comparisons of a block of inputs with a rule or an intended region that may hide it. Before each such comparison, it pays a step for every range in the two.
+- `compare` is `:incomplete` exactly when the search asked for more steps than were left of your budget. In just that case, `check_edit` is `:undecided`, or `:escapes` with an incomplete report. The search asks for no steps after that.
+- The search tries at most `budget + 1` pairs of an old and a new rule. To find where a pair wins, it compares pieces of their overlap with earlier rules and intended regions. It makes at most `budget` such comparisons, and pays a step for every range in each.
 - A report's regions have at most one range for every 200 steps of the budget. Categories that are next to each other in their field count as one range.
-- The search doesn't go in circles. Each pass over a block of inputs finishes with it, drops one of the rules that it has to look at, or finds a cut that leaves inputs on both sides.
+- The search doesn't go in circles. Each pass over a piece settles it, leaves fewer rules to compare it with, or cuts it into two smaller ones.
 
-**Panics and ending:** nothing in the package panics, and every call ends.
+**Panics and ending:** nothing in the package panics, and every call ends. A budget has to be from 0 to 2^56, or passing it panics in your own code.
 
 ### Where the proofs stop
-- They're checked for outcomes that are Ints, Texts and a sample variant (proved.stet). That an edit never escapes its own report is checked for Ints. meaning.stet, census.stet and totals.stet define their terms.
-- They don't say how many steps a comparison needs, so they don't promise that any given budget is enough.
-- The limits on work count those operations, and aren't limits on time or memory. That each operation takes time in proportion to its ranges isn't proved, and the benchmarks only time whole calls. The budget doesn't cover reading or indexing the rules, choosing the pairs, the size of an outcome, or writing out the regions.
-- They don't cover running out of memory, or what happens inside your outcome's `==`.
+meaning.stet, census.stet and totals.stet define the proofs' terms.
+- That an edit never escapes its own report is only proved for outcomes that are Ints.
+- The proofs don't say how many steps a comparison needs, so they don't promise that any given budget is enough.
+- The limits on work count pairs and comparisons, and aren't limits on time or memory. That each of those takes time in proportion to its ranges isn't proved, and the benchmarks only time whole calls. The budget doesn't cover reading or indexing the rules, choosing the pairs, the size of an outcome, or writing out the regions.
+- The proofs don't cover running out of memory, or what happens inside your outcome's `==`.
 - A few indexes are still checked at run time, though they're proved never to fail. Stet doesn't carry those proofs over to an importer, so a program that says `must not panic` itself can't call `compare` or `check_edit`, or make a summary. One that says `must only panic explicitly` or `must terminate` can.
 
 ## What's only tested
@@ -242,10 +245,10 @@ The exception is a report of more than about 3.8 million ranges, since each rang
 - That the default budget covers those edits of plain tables. Ten layouts are drawn at 4,000 rules, with a budget in proportion, and test/long_tables.stet has edits of 100,000.
 - That indexing the rules gives up quickly if they overlap too much. It's tried at most once, when an edit turns out to be large. Reports are proved exact with or without the index.
 - That some small edits of a long list take steps in proportion to its length: swapping two neighbors, and changing the outcome of one rule, or of the default in a table on one field. The longest list that's tested has 100,000 rules.
-- The order of the changes, and that an example has its region's lowest values.
+- The order of the changes, and that a change's example has its region's lowest values.
 - That `conditions()` leaves out the fields that a region doesn't narrow, and all printed text, including that a printed list of categories reads back as the same names.
 - That reading a region doesn't go through all of a field's categories, and that two outcomes are only compared if their rules share an input.
-- That a summary refuses a region from a different schema. Schemas are told apart by a SHA-256 hash of their fields and values.
+- That a summary refuses a region from a different schema, and accepts one from the same schema declared again. Schemas are told apart by a SHA-256 hash of their fields and values.
 - The order of a summary's lines that tie in weight and count, and which of several faults is named.
 - That a group for each category gives the very same summary as by category, and that the order of a group's categories makes no difference. The proofs settle each line's count, weight and first record, but not the choice of its example or the order of ties.
 - How long a summary takes. test/long_summaries.stet has 100,000 regions and 500,000 records.

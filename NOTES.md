@@ -22,8 +22,9 @@ inputs is in two groups, or in none. The ticket doesn't mention either, so for n
    No other report is marked so, and the search pays the budget for its work.
 7. A region's conditions are accepted as an intended region, and match just its inputs.
 8. No call panics or runs forever.
-9. With the default budget, the edits of plain tables that README.md lists are never incomplete or
-   undecided. The exception is a report of more than about 3.8 million ranges, because of rule 10.
+9. With the default budget, the edits of plain tables and of tiers that README.md lists are never
+   incomplete or undecided. The exception is a report of more than about 3.8 million ranges, because
+   of rule 10.
 10. A report has at most one range for every 200 steps of its budget.
 11. Every input that a report lists belongs to exactly one line of its summary, and no other input to
     any. Each line's count is exact, so the lines add up to the report's count.

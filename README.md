@@ -189,6 +189,11 @@ In bench/plain.stet, with 100,000 rules, repricing and shuffling them all takes 
 
 The exception is a report of more than about 3.8 million ranges, since each range takes 200 steps to keep. That's some 1.2 million regions, or a dozen for every rule. We've only reached it on three fields, with two grids that are out of line with each other, and a ban or intended regions that cut through every rule. The worst that we found need 1.3 times the default to compare, and 3 times to check. With the default, such a check says `:escapes`, with an incomplete report.
 
+### Long lists of tiers
+*Tiers* are up to 100,000 "up to" rules on one field with their limits rising, or "from" rules with their limits falling. The default budget is enough to compare or check these edits, anywhere in the list:
+- **Moving a limit** between its neighbors'.
+- **Deleting a rule,** or **inserting one** in its place.
+
 ### Lists that may run out of budget
 - **Rules that overlap many others,** when an edit affects most of them. That takes steps by the square of the list's length, or more. The default is enough to reprice 14,000 "up to" rules on one field, but not 20,000. A new outcome for the default can be too much as well, as it is with 3,000 of bench/main.stet's prices.
 - **Rules with thousands of scattered categories** or ranges, since each look at a rule pays for them all. Repricing 560 rules, for 70 "up to" weights in each of eight zones of 5,000 postcodes, needs over three times the default. A long list above one such rule is costly too.

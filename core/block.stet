@@ -48,6 +48,22 @@ pub fn Block.overlaps(self, other: Block) -> Bool {
   true
 }
 
+// Whether each side is within the other block's.
+pub fn Block.is_within(self, other: Block) -> Bool {
+  claim if result {
+    every point: Point {
+      if @holds(point) { other.holds(point) }
+    }
+  }
+
+  if @sides.size != other.sides.size { return false }
+  for field, side in @sides {
+    if not side.is_within(other.sides[field]) { return false }
+  }
+
+  true
+}
+
 pub fn Block.intersection(self, other: Block) -> Block {
   require @sides.size == other.sides.size
   claim every point: Point {

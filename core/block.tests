@@ -8,6 +8,7 @@ test "an intersection has the points that both blocks have" (a: Shape, b: Shape)
   expect common.count() == Nat.from_u64(u64(points.size))
   expect common.is_empty() == points.is_empty()
   expect block_of(a).overlaps(block_of(b)) != points.is_empty()
+  expect block_of(a).is_within(block_of(b)) == (common == block_of(a))
   if points.first() is some(first) { expect common.corner() == first }
 }
 

@@ -6,7 +6,7 @@ import ./block { Block, Point, weight_of }
 import ./budget { Budget, OutOfBudget, has_run_out }
 import ./carve { carve, is_blocked, looks_taken, steps_to_store, times_held }
 import ./index { Index }
-import ./rivals { Rivals, twins }
+import ./rivals { Rivals, are_covers, twins }
 
 pub data Row<Outcome: Owned> { block: Block, outcome: Outcome }
 
@@ -83,12 +83,11 @@ pub fn search<Outcome: Owned + Equal>(
   var pieces = List<Piece>(), budget = Budget.new(steps)
   var rivals = Rivals.new(twins(new_rows, old_rows))
   var index = index_of(old_rows, new_rows, ignored)
-  spec twins_of_new = rivals.twins_of_new
   for i, twin in twins(old_rows, new_rows) {
     invariant is_index_of(index, old_rows, new_rows, ignored)
     invariant pairs_tried() <= steps - budget.steps_left
     invariant looks_taken() + room_for(pieces) <= steps - budget.steps_left
-    invariant rivals.old_row == i and rivals.twins_of_new == twins_of_new
+    invariant rivals.old_row == i and are_covers(rivals.covers_of_new, new_rows, old_rows)
     invariant every point: Point {
       times_found(pieces, point) == Int(
         is_wanted(old_rows, new_rows, ignored, point)
@@ -97,14 +96,16 @@ pub fn search<Outcome: Owned + Equal>(
       )
     }
 
-    columns = rivals.next_row(twin, index.new_rows_near(i))
+    block = old_rows[i].block
+    columns = rivals.next_row(twin, index.new_rows_near(i), j => block.is_within(new_rows[j].block))
     prove every point: Point {
       if winner(old_rows, point) == i and winner(new_rows, point) is some(j) {
-        j <= twin and i <= twins_of_new[j] and columns.has(j)
+        j <= twin and i <= rivals.covers_of_new[j] and columns.has(j)
       }
     }
 
     for done, j in columns {
+      invariant rivals.old_row == i + 1 and are_covers(rivals.covers_of_new, new_rows, old_rows)
       invariant is_index_of(index, old_rows, new_rows, ignored)
       invariant pairs_tried() <= steps - budget.steps_left
       invariant looks_taken() + room_for(pieces) <= steps - budget.steps_left
@@ -129,6 +130,9 @@ pub fn search<Outcome: Owned + Equal>(
       }
 
       index.note_scanned(scanned)
+
+      // Looking for a cover would slow down the many pairs that have nothing to carve.
+      if scanned > 1 and new_rows[j].block.is_within(block) { rivals.note_cover(i, j) }
     }
   }
 

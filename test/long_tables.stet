@@ -1,8 +1,8 @@
 // Edits of tables of 100,000 rules, with the default budget.
 import random
 import rulediff {
-  Change, Condition, Findings, Report, Rule, Schema, at_least, at_most, between, category_field, check_edit,
-  compare, integer_field, one_of,
+  Change, Condition, Findings, Report, Rule, Schema, at_least, at_most, between, category_field,
+  check_edit, compare, integer_field, one_of,
 }
 import ./plain { Edit, Layout, Plan }
 

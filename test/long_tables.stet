@@ -100,17 +100,19 @@ fn shift_every_band() {
   }
 }
 
+// One of 500 zones by 200 weight bands.
+fn cell(n: Int) -> Rule<Int> {
+  (z, b) = (1 + n / 200, 1 + n % 200)
+  Rule {
+    when: [between("zone", z, z), between("grams", 1_000 * b - 999, 1_000 * b)],
+    outcome: 1_000 * z + b,
+  }
+}
+
 fn raise_under_a_ban(is_zone_first: Bool, is_shuffled: Bool) {
   (zone, grams) = (integer_field("zone", 1, 500), integer_field("grams", 1, 201_000))
   schema = Schema.new(if is_zone_first { [zone, grams] } else { [grams, zone] })
-  var old_grid = List.filled_by(size, n => {
-    (z, b) = (1 + n / 200, 1 + n % 200)
-    Rule<Int> {
-      when: [between("zone", z, z), between("grams", 1_000 * b - 999, 1_000 * b)],
-      outcome: 1_000 * z + b,
-    }
-  })
-
+  var old_grid = List.filled_by(size, n => cell(n))
   var new_grid = raised(old_grid), rng = random.new(1)
   if is_shuffled {
     rng.shuffle(edit old_grid)
@@ -131,6 +133,20 @@ fn raise_under_a_ban(is_zone_first: Bool, is_shuffled: Bool) {
         and conditions.has(between("grams", 1_000 * b - 999, 1_000 * b)),
     )
   }
+}
+
+fn edit_a_shuffled_card() {
+  schema = Schema.new([integer_field("zone", 1, 500), integer_field("grams", 1, 200_000)])
+  grid = List.filled_by(size, k => cell(7_919 * k % size))
+  card = grid + [Rule { outcome: 0 }]
+  banned = [Rule<Int> { when: [at_least("grams", 30_001)], outcome: -1 }] + card
+  added = whole("a new ban", compare(schema, card, banned), 85_000, 85_000_000)
+  check("the ban wins", added.changes.all(change => change.after?.index == 0))
+  _ = whole("a lifted ban", compare(schema, banned, card), 85_000, 85_000_000)
+
+  after = grid + [Rule { outcome: 1 }]
+  _ = whole("a new default", compare(schema, card, after), 0, 0)
+  check("the new default is confined", check_edit(schema, card, after, []) is :confined)
 }
 
 fn raise_every_category() {
@@ -213,6 +229,7 @@ fn main() {
     for is_shuffled in [false, true] { raise_under_a_ban(is_zone_first, is_shuffled) }
   }
 
+  edit_a_shuffled_card()
   raise_every_category()
   for layout in Layout.all.filter(each => each.fields == 3) { edit_on_three_fields(layout) }
   move_a_limit()

@@ -5,6 +5,7 @@ import rulediff {
   Change, Condition, Input, Rule, Schema, Value, between, check_edit, compare, default_budget,
   integer_field,
 }
+import /test/bans { Action, edit_around, inputs_changed }
 import /test/plain { Edit, Layout, Plan, names }
 
 const size = 4_000
@@ -22,14 +23,14 @@ fn outcome_of(rules: [Rule<Int>], input: Input) -> Int? {
   rules.first_where(rule => is_met(rule.when, input))?.outcome
 }
 
-// Runs both tables on a corner of each of a few rules.
+// Runs both tables on a corner of each of a few rules. A ban may reach past a field's end.
 fn expect_true(changes: [Change<Int>], tables: Edit, seed: u32) {
   var rng = random.new(seed)
   for rule in tables.before[..4] + tables.after[..4] {
     var input = Map.of(names, name => (name, Value.integer(0)))
     for condition in rule.when {
       :in_ranges([range]) = condition.test else panic("a plain rule has one range")
-      end = if rng.below(2) == 0 { range.low } else { range.high }
+      end = if rng.below(2) == 0 { range.low } else { min(range.high, size * size) }
       input[condition.field] = :integer(end)
     }
 
@@ -47,14 +48,17 @@ test "comparing plain tables takes steps in proportion to their length" (plan: P
   expect_true(found.changes, tables, plan.seed)
 }
 
-test "so does checking the edit against a grid of intended regions" (plan: Plan) {
-  set_time_limit(120s)
-  tables = plan.edit_of(size)
-  match check_edit(tables.schema, tables.before, tables.after, tables.intended, budget) {
-    :confined => expect_true([], tables, plan.seed)
-    :escapes(:complete(found)) => expect_true(found.changes, tables, plan.seed)
+fn expect_whole_verdict(tables: Edit, seed: u32, steps: Size = budget) {
+  match check_edit(tables.schema, tables.before, tables.after, tables.intended, steps) {
+    :confined => expect_true([], tables, seed)
+    :escapes(:complete(found)) => expect_true(found.changes, tables, seed)
     else => panic("it took too many steps")
   }
+}
+
+test "so does checking the edit against a grid of intended regions" (plan: Plan) {
+  set_time_limit(120s)
+  expect_whole_verdict(plan.edit_of(size), plan.seed)
 }
 
 test "so does putting a catch-all above a plain table on one field" (plan: Plan) {
@@ -65,6 +69,27 @@ test "so does putting a catch-all above a plain table on one field" (plan: Plan)
   // At this size, the whole budget would be enough even for a search that's quadratic.
   :complete(found) = compare(schema, before, after, budget / 4) else panic("it took too many steps")
   expect_true(found.changes, Edit { schema, before, after, intended: [] }, plan.seed)
+}
+
+test "so does adding or lifting a ban, or changing the default, in any order of the grid" (
+  plan: Plan,
+  action: Action,
+) {
+  set_time_limit(120s)
+  tables = Edit { ..edit_around(plan, size, action), intended: [] }
+  :complete(found) =
+    compare(tables.schema, tables.before, tables.after, budget) else panic("it took too many steps")
+  expect "{found.count}" == "{inputs_changed(plan, size, action, tables)}"
+  expect_true(found.changes, tables, plan.seed)
+}
+
+test "so does checking those against a grid of intended regions" (plan: Plan, action: Action) {
+  set_time_limit(120s)
+
+  // Chained corners cut through every rule, which makes one of README.md's very large reports.
+  // test/long_bans.stet checks that they do.
+  steps = if plan.layout is :chained_corners { 2 * budget } else { budget }
+  expect_whole_verdict(edit_around(plan, size, action), plan.seed, steps)
 }
 
 // The ban and two intended regions run through every rule, and each rule overlaps two of the other

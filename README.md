@@ -182,7 +182,8 @@ Some rules are a *grid* if each has one range, one category or no condition on e
 
 The default budget is enough for these, with the one exception below, and their time grows about with the table's length:
 - **Comparing two plain tables** with the same ban and default, where each rule of either grid shares inputs with at most two of the other. So any number of rules may be repriced, reordered, added or removed.
-- **Checking such an edit,** where the intended regions are a grid of up to 100,000 too, and each rule of either grid meets at most two of them.
+- **Adding or lifting the ban, or changing the default's outcome,** with the grid in any order in each list.
+- **Checking any of those edits,** where the intended regions are a grid of up to 100,000 too, and each rule of either grid meets at most two of them.
 - **Putting a rule that matches everything** above a plain table on one field.
 
 In bench/plain.stet, with 100,000 rules, repricing and shuffling them all takes about half a second. The slowest of these edits takes 2 to 3 seconds, for a million regions.
@@ -198,7 +199,6 @@ The exception is a report of more than about 3.8 million ranges, since each rang
 - **Rules that overlap many others,** when an edit affects most of them. That takes steps by the square of the list's length, or more. The default is enough to reprice 14,000 "up to" rules on one field, but not 20,000. A new outcome for the default can be too much as well, as it is with 3,000 of bench/main.stet's prices.
 - **Rules with thousands of scattered categories** or ranges, since each look at a rule pays for them all. Repricing 560 rules, for 70 "up to" weights in each of eight zones of 5,000 postcodes, needs over three times the default. A long list above one such rule is costly too.
 - **Separate rules that aren't a grid,** if on the first field each one's values lie among those of hundreds of others. Repricing 14,000 rules that each have two skus far apart runs out. So does repricing 500 zones that each have 200 weight bands of their own, unless the schema declares the zone first.
-- **A catch-all above a grid on several fields,** or a new outcome for its default, if the grid's rules are scattered.
 
 ### What the budget doesn't limit
 - **Large outcomes.** Each change has its own copy of its winners and of the names in its example, so 65,536 regions with an outcome of 20 KB took 1.5 GB. Use a `Frozen` outcome, whose copies are shared, or an id, which is also quick to compare.

@@ -5,8 +5,12 @@
 // blockers to cover them all. So this works as a SAT solver does: it first takes out every blocker
 // that leaves the block in one piece, and only then splits it, along the blocker that covers the
 // largest share of it.
+//
+// Such a split may set apart just that blocker, and leave all the others to be looked at again. So
+// while there are many, it first looks for a cut that divides them more evenly.
 import ./block { Block, Point, weight_of }
 import ./budget { Budget, has_run_out }
+import ./halving { halving_cut }
 import ./int_set { IntSet, Range, covered }
 
 // What it costs to make a new block, for each of its ranges. This is well above the time that it
@@ -135,7 +139,7 @@ fn Part.trim(edit self, edit budget: Budget) -> NextStep {
 
   var kept = List<read Block>(), has_shrunk = false, weight = @block.weight()
   var best: (Size, read IntSet)? = none, best_share = 0.0
-  var holes = Holes()
+  var holes = Holes(), hole_makers = List<read Block>()
   for at, blocker in @blockers {
     invariant looks_taken() <= old budget.steps_left - budget.steps_left
     invariant weight == weight_of(@block.sides) and 0 <= weight <= 1 << 112
@@ -151,6 +155,10 @@ fn Part.trim(edit self, edit budget: Budget) -> NextStep {
         == ((old @block).holds(point) and not is_blocked(@blockers[..at], point))
     }
 
+    invariant every point: Point {
+      if @block.holds(point) { is_in_hole(holes, point) == is_blocked(hole_makers, point) }
+    }
+
     budget.spend(1 + weight + blocker.weight())
     match contact(@block, blocker) {
       :apart => {}
@@ -162,6 +170,7 @@ fn Part.trim(edit self, edit budget: Budget) -> NextStep {
           weight = @block.weight()
         } else {
           holes.get_or_insert(field, []).extend(blocker.sides[field].ranges)
+          hole_makers.push(blocker)
         }
 
         has_shrunk = true
@@ -177,13 +186,30 @@ fn Part.trim(edit self, edit budget: Budget) -> NextStep {
     }
   }
 
+  // Halving the field that has the holes shares them out, so they can wait for the smaller parts.
+  if holes.size == 1
+      and are_costly(holes, kept.size)
+      and halving_cut(@block, kept, along: holes.keys()[0]) is some((field, values)) {
+    @blockers = kept + hole_makers
+    return :split(field, values)
+  }
+
   @blockers = kept
   cut_out(edit @block, holes)
 
   // A blocker that was kept may not touch the smaller block, and a split along it would be wasted.
   if has_shrunk { return :look_again }
+  if halving_cut(@block, @blockers) is some((field, values)) { return :split(field, values) }
   (field, values) = best else return :look_again
   :split(field, values)
+}
+
+// Whether cutting out the holes would leave so many ranges that looking at the remaining blockers
+// would cost more than looking at those that made the holes too.
+fn are_costly(holes: Holes, blockers: Size) -> Bool {
+  holes.any((_, ranges) => {
+    i128(blockers) * IntSet.of(ranges).ranges.size > few_ranges * (i128(blockers) + ranges.size)
+  })
 }
 
 fn cut_out(edit block: Block, holes: Holes) {

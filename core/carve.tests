@@ -1,3 +1,4 @@
+import random
 import ./budget { OutOfBudget }
 import ./helpers { Shape, all_points, block_of, shape_has }
 
@@ -50,4 +51,23 @@ test "a cut that leaves fewer ranges makes the looks after it cheaper" {
   for _ in 0..1_000 { blockers.push(all_but_first) }
   carve(evens, blockers, edit pieces, edit budget)
   expect pieces == [line_block([Range { low: 0, high: 0 }])]
+}
+
+fn strip(x: Int, top: Int) -> Block {
+  Block {
+    sides: [IntSet.of([Range { low: 0, high: top }]), IntSet.of([Range { low: x, high: x }])],
+  }
+}
+
+// Cutting out the whole strips first would leave 2,000 ranges to pay for at each of the others.
+test "blockers that leave many holes don't make the looks at the others costly" (seed: u32) {
+  var strips = List.filled_by(4_000, x => strip(x, if x % 2 == 0 { 9 } else { 3 }))
+  var rng = random.new(seed)
+  rng.shuffle(edit strips)
+
+  var blockers = List<read Block>(), pieces = List<Block>(), budget = Budget.new(4_000_000)
+  for blocker in strips { blockers.push(blocker) }
+  whole = Block { sides: [9, 3_999].map(high => IntSet.of([Range { low: 0, high }])) }
+  carve(whole, blockers, edit pieces, edit budget)
+  expect pieces.sum(piece => piece.sides[0].count() * piece.sides[1].count()) == 2_000 * 6
 }

@@ -1,0 +1,60 @@
+// Finds where to cut a block in two, so that many of its blockers lie on each side and few on both.
+//
+// A grid always has a cut that no cell crosses, with about a sixth of them or more on each side.
+// Otherwise several cells would have the median span in each of three fields, and so would overlap.
+import sorted
+import ./block { Block }
+import ./int_set { IntSet, Range }
+
+// No more blockers than this aren't worth halving.
+const few_blockers = 8
+
+// Each side of a cut has to have one in this many of the blockers to itself.
+const least_share = 8
+
+// Returns a field, and its values on one side of the cut. The blockers' order makes no difference.
+pub fn halving_cut(block: Block, blockers: [read Block], along: Size? = none) -> (Size, IntSet)? {
+  claim if result is some((field, values)) {
+    field < block.sides.size and block.sides[field].straddles(values)
+  }
+
+  if blockers.size <= few_blockers { return none }
+  var best: (Size, IntSet)? = none, fewest = i128.max_value()
+  weight = block.weight()
+  for field, side in block.sides {
+    invariant if best is some((chosen, values)) {
+      chosen < block.sides.size and block.sides[chosen].straddles(values)
+    }
+
+    if fewest == 0 { break }
+    if field != (along else field) { continue }
+
+    // Both parts get the gaps in the other fields, as they do the blockers that cross the cut.
+    gaps = weight - block.sides.size - (side.ranges.size - 1)
+    var spans = blockers.map(blocker => blocker.span(field))
+    median = median_of(edit spans) else break
+    for half in [
+      Range { low: Int.min_value(), high: median.high },
+      Range { low: median.low, high: Int.max_value() },
+    ] {
+      inside = spans.count(span => half.low <= span.low and span.high <= half.high)
+      outside = spans.count(span => span.high < half.low or half.high < span.low)
+      copies = gaps + spans.size - inside - outside
+      if copies >= fewest or min(inside, outside) < spans.size / least_share { continue }
+
+      values = IntSet.of([half])
+      if side.overlaps(values) and not side.is_within(values) {
+        (best, fewest) = ((field, values), copies)
+      }
+    }
+  }
+
+  best
+}
+
+fn median_of(edit spans: [Range]) -> Range? {
+  if spans.is_empty() { return none }
+  middle = spans.size / 2
+  sorted.select_nth(edit spans, middle, (a, b) => (a.low, a.high) < (b.low, b.high))
+  spans[middle]
+}

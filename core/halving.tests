@@ -1,0 +1,28 @@
+import ./helpers { block_of }
+
+type Value = Int where 0 <= it <= 3
+
+test "a grid has a cut that no cell crosses, and it's the same in any order" (
+  dots: [(Value, Value, Value); 30],
+) {
+  cells = Set.of(dots).map(((x, y, z)) => block_of((1 << x, 1 << y, 1 << z)))
+  var blockers = List<read Block>()
+  for cell in cells { blockers.push(cell) }
+
+  whole = block_of((15, 15, 15))
+  cut = halving_cut(whole, blockers)
+  expect (cut is not none) == (cells.size > few_blockers)
+  expect halving_cut(whole, blockers.reversed()) == cut
+
+  (field, values) = cut else return
+  inside = cells.count(cell => cell.sides[field].is_within(values))
+  expect min(inside, cells.size - inside) >= cells.size / least_share
+}
+
+test "the cut is of the field that has gaps, so that they aren't copied" {
+  cells = List.filled_by(12, n => block_of((1 << (n % 4), 1 << (n / 4), 1 << (n % 2 * 3))))
+  var blockers = List<read Block>()
+  for cell in cells { blockers.push(cell) }
+  expect halving_cut(block_of((15, 15, 15)), blockers) is some((0, _))
+  expect halving_cut(block_of((15, 15, 9)), blockers) is some((2, _))
+}

@@ -1,7 +1,7 @@
-// Sums up the 100,000 regions of repriced tables, with 500,000 records.
+// Sums up repriced tables of up to 100,000 regions, with 500,000 records.
 import rulediff {
   CategoryGroup, Line, Range, Record, Rule, Schema, Summary, Totals, Value, between, category_field,
-  compare, integer_field, summarize_by_bands, summarize_by_category, summarize_by_groups,
+  compare, integer_field, one_of, summarize_by_bands, summarize_by_category, summarize_by_groups,
   summarize_by_outcomes, summarize_by_rules,
 }
 import ./plain { Edit, Layout, Plan }
@@ -153,7 +153,74 @@ fn reprice(layout: Layout) {
   )
 }
 
+fn offer_order(k: Int) -> Record {
+  input = Map<Text, Value>.of_pairs([
+    ("sku", Value.integer(k % 20_000)),
+    ("a", Value.category("c{k % 199}")),
+    ("b", Value.category("c{k % 197}")),
+    ("c", Value.category("c{k % 193}")),
+  ])
+  Record { input, weight: 1 }
+}
+
+fn check_offers<Group: Owned, E>(
+  title: Str,
+  lines: Size,
+  summarize: fn() -> Summary<Group> fails E,
+) -> Totals<Group> {
+  totals = timed(title, summarize)
+  traffic = totals.traffic
+  check(
+    "{title}: {lines} equal lines",
+    totals.lines.size == lines
+      and totals.lines.all(line => "{line.count}" == "{20_000 * 125_000 / lines}"),
+  )
+  check(
+    "{title}: the weights",
+    "{traffic.listed} {traffic.unlisted} {traffic.impossible}" == "8789 491211 0",
+  )
+  totals
+}
+
+// Each offer is for one sku, and every fourth category of three more fields.
+fn reprice_offers() {
+  (fields, categories) = (["a", "b", "c"], List.filled_by(200, n => "c{n}"))
+  schema = Schema.new(
+    [integer_field("sku", 0, 19_999)] + fields.map(field => category_field(field, categories))
+  )
+  quarters = fields.map(field => one_of(field, List.filled_by(50, n => "c{4 * n}")))
+  before = List.filled_by(20_000, i => Rule<Int> {
+    when: [between("sku", i, i)] + quarters,
+    outcome: i + 1,
+  })
+
+  report = compare(schema, before, before.map(rule => Rule { ..rule, outcome: rule.outcome + 1 }))
+  orders = List.filled_by(500_000, k => offer_order(k))
+
+  totals =
+    check_offers("offers by outcomes", 20_000, () => summarize_by_outcomes(schema, report, orders))
+  first = totals.lines[0]
+  check(
+    "the heaviest offer",
+    first.group.before == 193
+      and first.group.after == 194
+      and "{first.weight}" == "2"
+      and first.first_record == 192,
+  )
+
+  all = [CategoryGroup { name: "all", categories }]
+  _ = check_offers("offers by rules", 20_000, () => summarize_by_rules(schema, report, orders))
+  _ = check_offers("offers by a", 50, () => summarize_by_category(schema, report, "a", orders))
+  _ = check_offers("offers by b", 1, () => summarize_by_groups(schema, report, "b", all, orders))
+  _ = check_offers(
+    "offers by sku",
+    2,
+    () => summarize_by_bands(schema, report, "sku", [10_000], orders),
+  )
+}
+
 fn main() {
+  reprice_offers()
   group_in_each_way()
   for layout in Layout.all { reprice(layout) }
 }

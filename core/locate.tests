@@ -58,3 +58,57 @@ test "points may have no fields, or lie at the ends of Int" {
   blocks = ends.map(end => Block { sides: [IntSet.of([Range { low: end, high: end }])] })
   expect_located((ends + crowd).map(end => some(List.filled(1, end))), blocks)
 }
+
+// What a block has in a field that doesn't tell it from the others.
+type Filler = every_fourth | any_quarter | both_ends | everything
+
+fn Filler.side(self, edit rng: Rng) -> IntSet {
+  IntSet.of(match self {
+    :every_fourth => List.filled_by(10, n => Range { low: 4 * n, high: 4 * n })
+    :any_quarter => List.filled_by(10, _ => rng.below(40)).map(n => Range { low: n, high: n })
+    :both_ends => [
+      Range { low: 0, high: rng.below(10) },
+      Range { low: 39 - rng.below(10), high: 39 },
+    ]
+    :everything => [Range { low: 0, high: 39 }]
+  })
+}
+
+// How many points and blocks go through a cut, plus the pairs that are left to try.
+fn work_in(batch: Batch, points: [Point?], blocks: [read Block]) -> Int {
+  parts = batch.divided(points, blocks) else return batch.points.size * batch.blocks.size
+  batch.size() + parts.sum(part => work_in(part, points, blocks))
+}
+
+type KeyField = Int where 0 <= it <= 3
+type KeyCount = Int where 1 <= it <= 8
+
+// Each block has some keys of its own, which are scattered among the others' keys.
+test "if one field tells the blocks apart, scattered values don't multiply the work" (
+  seed: u32,
+  fillers: [Filler; 3],
+  key_field: KeyField,
+  keys_each: KeyCount,
+) {
+  (size, keys) = (500, 500 * keys_each)
+  var rng = random.new(seed), owned = List<Block>(), points = List<Point?>()
+  for n in 0..size {
+    var sides = fillers.map(filler => filler.side(edit rng))
+    own_keys = List.filled_by(keys_each, k => Range { low: k * size + n, high: k * size + n })
+    sides.insert(key_field, IntSet.of(own_keys))
+    owned.push(Block { sides })
+  }
+
+  for _ in 0..10 * size {
+    var point = List.filled_by(3, _ => Int(rng.below(40)))
+    point.insert(key_field, rng.below(keys))
+    points.push(point)
+  }
+
+  var blocks = List<read Block>()
+  for block in owned { blocks.push(block) }
+  whole = Batch { points: all_below(points.size), blocks: all_below(size) }
+
+  // Twelve halvings would set every key apart.
+  expect work_in(whole, points, blocks) <= 12 * (points.size + keys) + few * points.size
+}

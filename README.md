@@ -158,9 +158,9 @@ A group's line stands for the report's inputs that have one of its categories. T
 Groups are given by position, from 0. The first two faults, like an unknown or an integer field, are refused even if the report has no changes.
 
 ### How long a summary takes
-A summary takes no budget. With 500,000 records and the 100,000 regions of a repriced plain table (see below), each grouping takes under a second, even if every region spans all of 100,000 lines. These reports are slower with as many records, because it takes longer to find each record's region:
+A summary takes no budget. With 500,000 records and the 100,000 regions of a repriced plain table (see below), each grouping takes under a second, even if every region spans all of 100,000 lines. Scattered values add little if one field tells the regions apart: 20,000 regions that each have one sku, and every fourth category of three more fields, take about a second at most. These reports are slower with as many records, because it takes longer to find each record's region:
 - **Larger ones.** A million regions take 4 to 7 seconds in bench/summaries.stet.
-- **Regions with scattered values on several fields.** Each is looked at up to once for every combination of its ranges, and at worst for every record. In that benchmark, 3,375 regions with 20 ranges on each of three fields take 6 seconds.
+- **Regions with scattered values on several fields,** if no one field tells them apart. Each is looked at up to once for every combination of its ranges, and at worst for every record. In that benchmark, 3,375 regions with 20 ranges on each of three fields take 2 seconds.
 - **Dozens of fields.** 113,000 regions on 40 fields took 4 seconds.
 
 By rules and by outcomes, each change's outcomes are also copied, and by outcomes they're hashed too, so large ones take longer.

@@ -78,9 +78,19 @@ pub fn IntSet.has(self, value: Int) -> Bool {
 pub fn IntSet.meets(self, range: Range) -> Bool {
   claim result == any value: Int { @holds(value) and range.has(value) }
 
-  at = @ranges.partition_point(mine => mine.high < range.low)
-  prove if @ranges.get(at) is some(mine) { @holds(max(mine.low, range.low)) }
-  @ranges.get(at) is some(mine) and max(mine.low, range.low) <= range.high
+  @lowest_in(range) is not none
+}
+
+// The set's lowest value in the range, if it has any there.
+pub fn IntSet.lowest_in(self, range: Range) -> Int? {
+  claim if result is some(lowest) { @holds(lowest) and range.has(lowest) }
+  claim every value: Int {
+    if @holds(value) and range.has(value) { result is some(lowest) and lowest <= value }
+  }
+
+  first = try @ranges.get(@ranges.partition_point(mine => mine.high < range.low))
+  lowest = max(first.low, range.low)
+  if lowest <= range.high { lowest } else { none }
 }
 
 pub fn IntSet.intersection(self, other: IntSet) -> IntSet {

@@ -19,6 +19,9 @@ test "sets agree with plain lists" (a: List<(Small, Small)>, b: List<(Small, Sma
   expect members(first.difference(second)) == xs.filter(x => not ys.has(x))
   expect first.overlaps(second) == xs.any(x => ys.has(x))
   expect first.is_within(second) == xs.all(x => ys.has(x))
+  for range in ranges_of(b) {
+    expect first.lowest_in(range) == xs.filter(x => range.has(x)).min()
+  }
 }
 
 test "ranges that touch are joined" {

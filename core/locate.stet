@@ -1,8 +1,8 @@
 // Finds the block that each of many points is in, without trying every block for every point.
 //
 // It divides the points at their median in one field, gives each part the blocks that reach it, and
-// divides the parts again. A block that has the median may go to all three parts, so it takes the
-// field where the fewest do. If blocks don't overlap, only one can have the median in every field.
+// divides the parts again. A block that has the median, or values on both sides of it, goes to
+// several parts. So it takes a field where few blocks do that, and few have the same value.
 import sorted
 import ./block { Block, Point }
 import ./int_set { Range }
@@ -149,7 +149,7 @@ fn Batch.best_cut(self, points: [Point?], blocks: [read Block]) -> Cut? {
   proved require @fits(points, blocks) and are_alike(points, blocks) and not @blocks.is_empty()
   claim if result is some(cut) { @is_spanned(cut, points, blocks) }
 
-  var best: Cut? = none, fewest = @blocks.size + 1
+  var best: Cut? = none, least = i128.max_value()
   for field in 0..blocks[@blocks[0]].sides.size {
     values = @points.filter_map(at => value_in(points[at], field))
     prove every at in @points {
@@ -157,11 +157,33 @@ fn Batch.best_cut(self, points: [Point?], blocks: [read Block]) -> Cut? {
     }
 
     cut = Cut.of(field, values) else continue
-    crossing = @blocks.count(at => blocks[at].sides[field].has(cut.median))
-    if crossing < fewest { (best, fewest) = (cut, crossing) }
+    cost = @cost_of(cut, blocks)
+    if cost < least { (best, least) = (cut, cost) }
   }
 
   best
+}
+
+// The number of blocks that cross the cut, times the number that share one value there, which no
+// later cut of this field would part. Scattered blocks may all skip the median, so this also tries
+// a value that they skip to.
+fn Batch.cost_of(self, cut: Cut, blocks: [read Block]) -> i128 {
+  proved require every at in @blocks { at < blocks.size and cut.field < blocks[at].sides.size }
+
+  var on_median = 0, skipped_to = List<Int>()
+  for at in @blocks {
+    side = blocks[at].sides[cut.field]
+    next = side.lowest_in(Range { low: cut.median, high: cut.high }) else continue
+    if next == cut.median {
+      on_median += 1
+    } else if side.meets(Range { low: cut.low, high: cut.median }) {
+      skipped_to.push(next)
+    }
+  }
+
+  crossing = i128(on_median) + skipped_to.size
+  beyond = Cut.of(cut.field, skipped_to)?.median else return crossing * on_median
+  crossing * max(on_median, @blocks.count(at => blocks[at].sides[cut.field].has(beyond)))
 }
 
 fn Batch.within(self, points: [Point?], blocks: [read Block], field: Size, range: Range) -> Batch {

@@ -162,6 +162,25 @@ fn raise_every_category() {
   }
 }
 
+// Declares its own schema, as a report from another day would have.
+fn raised_items(last_outcome: Int) -> Report<Int> {
+  schema = Schema.new([category_field("item", List.filled_by(size, n => "c{n}"))])
+  before = List.filled_by(size, i => Rule<Int> { when: [one_of("item", ["c{i}"])], outcome: i })
+  var after = raised(before)
+  after[size - 1].outcome = last_outcome
+  compare(schema, before, after)
+}
+
+fn test_reports_for_equality() {
+  (approved, same, other) = (raised_items(size), raised_items(size), raised_items(-1))
+  start = Clock.monotonic()
+  check("the same edit gives an equal report", approved == same)
+  check("another last outcome doesn't", approved != other)
+
+  // They take well under a second. Going through the categories for each region takes minutes.
+  check("two tests of equality take at most 5s", Clock.monotonic() - start <= 5s)
+}
+
 // tests/plain.tests checks the answers to these at a smaller size.
 fn edit_on_three_fields(layout: Layout) {
   Edit { schema, before, after, intended } = Plan { layout }.edit_of(size)
@@ -231,6 +250,7 @@ fn main() {
 
   edit_a_shuffled_card()
   raise_every_category()
+  test_reports_for_equality()
   for layout in Layout.all.filter(each => each.fields == 3) { edit_on_three_fields(layout) }
   move_a_limit()
   delete_and_insert_a_tier()

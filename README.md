@@ -57,6 +57,8 @@ demo/main.stet is a longer program, which catches a shipping offer that override
 | `example` | One of its inputs, as a Map from each field's name to `:integer(n)` or `:category(name)` |
 | `count` | The number of its inputs, as a `big.Nat`, which has no upper limit |
 
+You can test reports, verdicts, changes and regions with `==`, as when you check today's report against an approved one. That takes time in proportion to the report, however many categories the schema has. Their schemas have to be declared alike, but needn't be the same value.
+
 ## Summaries
 A summary divides a report's inputs into lines, and says how much of your traffic each one touches. The report can come from `compare`, or from an edit that escapes.
 
@@ -254,6 +256,7 @@ meaning.stet, census.stet and totals.stet define the proofs' terms.
 - That `conditions()` leaves out the fields that a region doesn't narrow, and all printed text, including that a printed list of categories reads back as the same names.
 - That reading a region doesn't go through all of a field's categories, and that two outcomes are only compared if their rules share an input.
 - That a summary refuses a region from a different schema, and accepts one from the same schema declared again. Schemas are told apart by a SHA-256 hash of their fields and values.
+- That `==` is quick, and takes two schemas to be equal just if they were declared alike. It too goes by such a hash.
 - The order of a summary's lines that tie in weight and count, and which of several faults is named.
 - That a group for each category gives the very same summary as by category, and that the order of a group's categories makes no difference. The proofs settle each line's count, weight and first record, but not the choice of its example or the order of ties.
 - How long a summary takes. test/long_summaries.stet has 100,000 regions and 500,000 records.

@@ -8,8 +8,7 @@ pub type Region { block: Block, schema: Schema }
     if @block.holds(point) { @schema.everything().holds(point) }
   }
 
-// Two regions are equal if they have the same inputs, and their schemas were declared alike. The
-// block is the first field so that `==` can tell regions apart without going through the schema.
+// Two regions are equal if they have the same inputs, and their schemas were declared alike.
 pub Region is Equal
 
 // Whether the region is a set of this schema's inputs.

@@ -65,14 +65,17 @@ SchemaError is Shown {
 }
 
 // The fields of an input. Every combination of their values is a possible input.
-pub type Schema { axes: Frozen<List<Axis>>, fingerprint: [u8; 32] }
+pub type Schema { axes: Frozen<List<Axis>>, fingerprint: Fingerprint, as_declared: Fingerprint }
   claim every j in 0..@axes.size {
     every i in 0..j { @axes[i].field.name != @axes[j].field.name }
   }
 
   claim every axis in @axes.value { not axis.codes.is_empty() }
 
-pub Schema is Equal
+// Schemas are equal if they were declared alike, down to any category that's listed twice.
+pub Schema is Equal {
+  fn equals(self, other: Schema) -> Bool { @as_declared == other.as_declared }
+}
 
 // A field with no values is refused, since there would be no inputs, and every edit would look
 // safe.
@@ -109,18 +112,22 @@ pub fn Schema.new(fields: [Field]) -> Schema fails SchemaError {
     axes.push(axis)
   }
 
-  fingerprint = fingerprint_of(axes)
-  Schema { axes: Frozen.of(axes), fingerprint }
+  fingerprint = fingerprint_of(axes, with_repeats: false)
+  as_declared = fingerprint_of(axes, with_repeats: true)
+  Schema { axes: Frozen.of(axes), fingerprint, as_declared }
 }
 
-// A hash of the fields and their values, in order. `==` goes through every category even if two
-// schemas share their axes, which is too slow to do for each region of a report.
-fn fingerprint_of(axes: [Axis]) -> [u8; 32] {
+// A hash of the fields and their values, in order. Comparing axes would go through every category,
+// even if two schemas share them, which is too slow to do for each region of a report.
+type Fingerprint = [u8; 32]
+
+fn fingerprint_of(axes: [Axis], with_repeats: Bool) -> Fingerprint {
   var spelling = List<u8>()
   for axis in axes {
     spell(edit spelling, axis.field.name)
-    spelling.put_le64(u64(axis.names.size))
-    for name in axis.names { spell(edit spelling, name) }
+    names = if with_repeats and axis.field.domain is :categories(all) { all } else { axis.names }
+    spelling.put_le64(u64(names.size))
+    for name in names { spell(edit spelling, name) }
     if axis.field.domain is :integers(range) { spell(edit spelling, "{range.low} {range.high}") }
   }
 
@@ -196,8 +203,6 @@ type Axis { field: Field, codes: IntSet, names: List<Text>, positions: Map<Text,
     :categories(names) => (every name: Text { @positions.has(name) == names.has(name) })
       and every code: Int { @codes.holds(code) == (0 <= code < @names.size) }
   }
-
-Axis is Equal
 
 fn Axis.new(field: Field) -> Axis {
   claim result.field == field

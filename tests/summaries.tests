@@ -1,9 +1,9 @@
 // Worked examples of summaries. A line is written as "group: count, weight, first record".
 import rulediff {
   CategoryGroup, Change, Findings, Input, Range, Record, Report, Rule, Schema, Summary,
-  SummaryError, Totals, Transition, Value, Winner, at_least, at_most, category_field, check_edit,
-  compare, integer_field, one_of, summarize_by_bands, summarize_by_category, summarize_by_groups,
-  summarize_by_outcomes, summarize_by_rules,
+  SummaryError, Totals, Transition, Value, Winner, at_least, at_most, between, category_field,
+  check_edit, compare, integer_field, one_of, summarize_by_bands, summarize_by_category,
+  summarize_by_groups, summarize_by_outcomes, summarize_by_rules,
 }
 
 fn fares(oldest: Int = 120) -> Schema {
@@ -215,6 +215,23 @@ test "by bands, starts outside the field are ignored, and an empty band is left 
       "60 to 62: 6, 0, none",
       all_sales,
     ]
+}
+
+// The one region has the ages 0 to 17 and 65 to 120.
+fn band_examples(starts: [Int]) -> List<Text> {
+  schema = Schema.new([integer_field("age", 0, 120)])
+  adult = Rule<Int> { when: [between("age", 18, 64)], outcome: 12 }
+  found = compare(schema, [adult, Rule { outcome: 5 }], [adult, Rule { outcome: 6 }])
+  :complete(totals) = summarize_by_bands(schema, found, "age", starts) else panic("it's complete")
+  totals.lines.map(line => "{ends(line.group)}: {line.count}, age {line.example["age"]}")
+}
+
+test "a band's example has the region's lowest value in that band" {
+  expect band_examples([10]) == ["10 to 120: 64, age 10", "0 to 9: 10, age 0"]
+  expect band_examples([]) == ["0 to 120: 74, age 0"]
+  expect band_examples([10, 70])
+    == ["70 to 120: 51, age 70", "10 to 69: 13, age 10", "0 to 9: 10, age 0"]
+  expect band_examples([30]) == ["30 to 120: 56, age 65", "0 to 29: 18, age 0"]
 }
 
 test "what an edit was meant to change is unlisted in the summary of what escapes" {

@@ -93,6 +93,12 @@ fn summarize_by_field<Outcome: Owned>(
     every line in result.totals().lines { bands.has(line.group) }
   }
 
+  claim if succeeds and found.is_sound(schema) {
+    every line in result.totals().lines {
+      found.has_lowest(schema, field, line.group, line.example)
+    }
+  }
+
   blocks = checked_blocks(schema, report.found().changes)
   placements = place(schema, blocks, traffic)
   shares = shares_of(blocks, field, bands)
@@ -104,6 +110,8 @@ fn summarize_by_field<Outcome: Owned>(
   spec weighed = lines
   summary = summary_of(report, lines, weights_of(traffic, placements))
   proof if found.is_sound(schema) {
+    examples_are_lowest(unweighed, schema, found, blocks, field, shares)
+    prove every line in weighed { found.has_lowest(schema, field, line.group, line.example) }
     bands_divide(unweighed, homes, schema, found, traffic, blocks, placements, field, shares)
     weights_are_true(summary.totals().traffic, schema, found, traffic, blocks, placements)
     totals_are_true(

@@ -333,6 +333,14 @@ pub fn summarize_by_bands<Outcome: Owned>(
     )
   }
 
+  claim if succeeds and found.is_sound(schema) {
+    every line in result.totals().lines {
+      any change in found.changes {
+        change.region.starts_band_at(field, line.group, line.example)
+      }
+    }
+  }
+
   at = schema.axes.find_where(each => each.field.name == field) else fail :unknown_field(field)
   :integers(whole) = schema.axes[at].field.domain else fail :not_an_integer_field(field)
   summary = summarize_by_field(schema, report, traffic, at, bands_from(whole, starts))

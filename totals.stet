@@ -131,6 +131,28 @@ pub spec fn Findings.lists_in_band(self, field: Str, band: Range, input: Input) 
   @lists(input) and input.get(field) is some(:integer(number)) and band.low <= number <= band.high
 }
 
+// Whether the example is the region's, and in every field has the lowest integer or the earliest
+// category of the region's inputs in the band.
+pub spec fn Region.starts_band_at(self, field: Str, band: Range, example: Input) -> Bool {
+  @holds(example) and every input: Input {
+    if @holds(input)
+        and input.get(field) is some(:integer(number))
+        and band.low <= number <= band.high {
+      @schema.is_nowhere_above(example, input)
+    }
+  }
+}
+
+spec fn Schema.is_nowhere_above(self, first: Input, second: Input) -> Bool {
+  every axis in @axes.value {
+    first.get(axis.field.name) is some(a)
+      and second.get(axis.field.name) is some(b)
+      and axis.code_of(a) is some(lower)
+      and axis.code_of(b) is some(higher)
+      and lower <= higher
+  }
+}
+
 // Whether the band is one of those that the starts cut a field's values into.
 pub spec fn is_band_of(band: Range, whole: Range, starts: [Int]) -> Bool {
   whole.low <= band.low <= band.high <= whole.high

@@ -43,6 +43,15 @@ pub spec fn Share.is_of(self, blocks: [read Block], field: Int) -> Bool {
     and any block in blocks { block.holds(@example) }
 }
 
+// Whether the block has the example, and no point in the band that's lower in any field.
+pub spec fn Share.is_lowest_of(self, block: Block, field: Int) -> Bool {
+  block.holds(@example) and every point: Point {
+    if block.holds(point) and is_in_band(point, field, @band) {
+      every at, value in point { @example[at] <= value }
+    }
+  }
+}
+
 pub spec fn are_in_order(shares: [Share]) -> Bool {
   every j, share in shares {
     share.band.low <= share.band.high and every i in 0..j { shares[i].band.high < share.band.low }
@@ -67,6 +76,9 @@ pub fn shares_of(blocks: [read Block], field: Size, bands: [Range]) -> List<Shar
   proved require have_field(blocks, field) and are_bands(bands)
   claim every share in result { bands.has(share.band) }
   claim if do_cover(bands, blocks, field) { are_shares(result, blocks, field) }
+  claim every share in result {
+    any block in blocks { share.is_lowest_of(block, field) }
+  }
 
   counts = counts_in(edges_of(blocks, field), bands)
   strips = strips_in(strips_of(blocks, field), bands)

@@ -117,6 +117,52 @@ proof fn bands_divide<Outcome: Owned>(
   }
 }
 
+// Whether the example has the lowest values that one of the regions has in the band.
+spec fn Findings.has_lowest(self, schema: Schema, field: Int, band: Range, example: Input) -> Bool {
+  any change in @changes {
+    change.region.holds(example) and every input: Input {
+      if change.region.holds(input) and schema.has_code_in(field, band, input) {
+        schema.is_nowhere_above(example, input)
+      }
+    }
+  }
+}
+
+proof fn examples_are_lowest<Outcome: Owned>(
+  lines: [Line<Range>],
+  schema: Schema,
+  found: Findings<Outcome>,
+  blocks: [read Block],
+  field: Size,
+  shares: [Share],
+) {
+  require found.is_sound(schema), are_blocks_of(blocks, found.changes)
+  require are_lines_of(lines, schema, shares),
+    every share in shares {
+      any block in blocks { share.is_lowest_of(block, field) }
+    }
+
+  claim every line in lines { found.has_lowest(schema, field, line.group, line.example) }
+
+  prove every position, line in lines {
+    found.has_lowest(schema, field, line.group, line.example)
+  } by {
+    if blocks.find_where(block => shares[position].is_lowest_of(block, field)) is some(at) {
+      region = found.changes[at].region
+      prove region.holds(line.example)
+      prove every input: Input {
+        if region.holds(input) and schema.has_code_in(field, line.group, input) {
+          schema.is_nowhere_above(line.example, input)
+        }
+      } by {
+        if schema.point_of(input) is some(point) {
+          prove blocks[at].holds(point) and is_in_band(point, field, line.group)
+        }
+      }
+    }
+  }
+}
+
 proof fn band_is_counted<Outcome: Owned>(
   found: Findings<Outcome>,
   schema: Schema,

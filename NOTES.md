@@ -31,6 +31,8 @@ inputs is in two groups, or in none. The ticket doesn't mention either, so for n
 12. Every record's weight is counted exactly once: in its input's line, as unlisted, or as
     impossible. The sums are exact, however large.
 13. A summary is marked complete exactly when its report is.
+14. A band's example has, in every field, the lowest value that one and the same region has in that
+    band.
 
 ## Other rules
 - "No match" is an outcome of its own, which differs from every rule's. So an input that loses its
@@ -54,9 +56,9 @@ inputs is in two groups, or in none. The ticket doesn't mention either, so for n
   It covers the search, and not reading or indexing the rules, or writing out the regions it found.
 - Two outcomes are only compared if their rules share an input. That's charged the same whatever
   their size, so large outcomes make a step take longer.
-- A line by rules or by outcomes has the example of its first change. A line for a category or a
-  band has the lowest values that one of the regions has in it. A group's line has the example of
-  its earliest category with listed inputs, in the field's order.
+- A line by rules or by outcomes has the example of its first change. A line for a category has
+  the lowest values that one of the regions has in it. A group's line has the example of its
+  earliest category with listed inputs, in the field's order.
 - A category that's listed twice in one group counts once. A group's name may be empty, or the same
   as a category's.
 - A summary takes a schema to be a region's own if it has the same fields, with the same values, all

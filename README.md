@@ -228,6 +228,7 @@ These are proved for outcomes that are Ints, Texts or a sample variant (proved.s
 - A summary is complete exactly when its report is. Unlisted traffic is only known to be unchanged for a complete report from `compare`. In a summary of what escapes, it includes the traffic that changes inside the intended regions.
 - Lines come heaviest first, and then by larger count.
 - A line by rules has the winners of one of the changes. A band runs from one start to just before the next, or from or to the field's end.
+- A band's example is in one of the regions, and in every field has the lowest integer or earliest category that this region has in that band. Another region may have lower ones.
 - A line by groups has just the listed inputs with one of its group's categories, and every group with such an input has a line. The call is always refused if a listed input's category is in no group, or in two.
 - These are always refused too: an unknown field, the other kind of field, starts that don't rise, an unknown category, a repeated group name and a negative weight. Nothing is refused unless it really has the fault that the error names.
 

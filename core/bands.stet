@@ -86,12 +86,21 @@ pub fn shares_of(blocks: [read Block], field: Size, bands: [Range]) -> List<Shar
   var shares = List<Share>()
   for at, band in bands {
     invariant every share in shares { bands[..at].has(share.band) and share.is_of(blocks, field) }
+    invariant every share in shares {
+      any block in blocks { share.is_lowest_of(block, field) }
+    }
+
     invariant every done in 0..at {
-      strips[done] is none or any share in shares { share.band == bands[done] }
+      if strips[done] is some(found) and found.meets(bands[done]) {
+        any share in shares { share.band == bands[done] }
+      }
     }
 
     strip = strips[at] else continue
-    example = blocks[strip.block].corner_at(field, max(strip.range.low, band.low))
+    block = blocks[strip.block]
+    prove if strip.meets(band) { block.sides[field].holds(max(strip.range.low, band.low)) }
+    lowest = block.sides[field].lowest_in(band) else continue
+    example = block.corner_at(field, lowest)
     shares.push(Share { band, count: counts[at].magnitude, example })
   }
 
@@ -286,10 +295,9 @@ spec fn Strip.meets(self, band: Range) -> Bool {
 }
 
 spec fn is_found(found: Strip?, strips: [Strip], band: Range) -> Bool {
-  match found {
-    some(strip) => strips.has(strip) and strip.meets(band)
-    none => every strip in strips { not strip.meets(band) }
-  }
+  is_missed = every strip in strips { not strip.meets(band) }
+  best = found else return is_missed
+  strips.has(best) and (is_missed or best.meets(band))
 }
 
 spec fn is_furthest(furthest: Strip?, strips: [Strip]) -> Bool {
@@ -297,8 +305,8 @@ spec fn is_furthest(furthest: Strip?, strips: [Strip]) -> Bool {
   strips.has(best) and every strip in strips { strip.range.high <= best.range.high }
 }
 
-// For each band, a strip that meets it. If any does, then so does the one that reaches furthest of
-// those that start by the band's end.
+// For each band, the strip that reaches furthest of those that start by the band's end. If any
+// strip meets the band, then that one does.
 fn strips_in(strips: [Strip], bands: [Range]) -> List<Strip?> {
   proved require are_by_start(strips) and are_bands(bands)
   claim result.size == bands.size and every at, band in bands { is_found(result[at], strips, band) }
@@ -316,7 +324,7 @@ fn strips_in(strips: [Strip], bands: [Range]) -> List<Strip?> {
       passed += 1
     }
 
-    found.push(if reaches(furthest, band.low) { furthest } else { none })
+    found.push(furthest)
   }
 
   found

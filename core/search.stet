@@ -97,7 +97,11 @@ pub fn search<Outcome: Owned + Equal>(
     }
 
     block = old_rows[i].block
-    columns = rivals.next_row(twin, index.new_rows_near(i), j => block.is_within(new_rows[j].block))
+    columns = rivals.next_row(
+      twin,
+      index.new_rows_near(i),
+      j => new_rows.get(j) is some(row) and block.is_within(row.block),
+    )
     prove every point: Point {
       if winner(old_rows, point) == i and winner(new_rows, point) is some(j) {
         j <= twin and i <= rivals.covers_of_new[j] and columns.has(j)

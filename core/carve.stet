@@ -189,7 +189,7 @@ fn Part.trim(edit self, edit budget: Budget) -> NextStep {
   // Halving the field that has the holes shares them out, so they can wait for the smaller parts.
   if holes.size == 1
       and are_costly(holes, kept.size)
-      and halving_cut(@block, kept, along: holes.keys()[0]) is some((field, values)) {
+      and halving_cut(@block, kept, edit budget, along: holes.keys()[0]) is some((field, values)) {
     @blockers = kept + hole_makers
     return :split(field, values)
   }
@@ -199,7 +199,10 @@ fn Part.trim(edit self, edit budget: Budget) -> NextStep {
 
   // A blocker that was kept may not touch the smaller block, and a split along it would be wasted.
   if has_shrunk { return :look_again }
-  if halving_cut(@block, @blockers) is some((field, values)) { return :split(field, values) }
+  if halving_cut(@block, @blockers, edit budget) is some((field, values)) {
+    return :split(field, values)
+  }
+
   (field, values) = best else return :look_again
   :split(field, values)
 }

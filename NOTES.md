@@ -1,14 +1,9 @@
 # Notes
 
 ## Open questions about the spec
-A summary by groups can't give just the ticket's lines and keep rule 11 if a category with listed
-inputs is in two groups, or in none. The ticket doesn't mention either, so for now both are refused.
-1. **Should groups be able to share a category that changes?** The EU and the Nordics share Sweden.
-   Counting it in both would make the lines add up to more than the report, against rules 11 and 12.
-   Counting it in just the first would make the Nordics' line too low, with no sign of it.
-2. **Should the changes that are in no group get a line for "the rest"?** Leaving them out would hide
-   them from whoever approves the lines. Such a line would keep the rules, but needs a name and a
-   place among ties. Until then, the caller gives a group for the rest.
+1. **Should a category that's listed twice count once for `==` too?** Schemas with (a, b) and
+   (a, b, a) have the same inputs, and a summary takes them to be the same. But they're unequal, and
+   so are their regions, so an approved report stops matching if someone removes the repeat.
 
 ## Rules that must always hold
 1. Every input whose outcome changes is in a complete report, and no other input is in any report.
@@ -61,6 +56,7 @@ inputs is in two groups, or in none. The ticket doesn't mention either, so for n
   earliest category with listed inputs, in the field's order.
 - A category that's listed twice in one group counts once. A group's name may be empty, or the same
   as a category's.
+- `==` compares reports region by region. Two that list the same inputs in other regions are unequal.
 - A summary takes a schema to be a region's own if it has the same fields, with the same values, all
   in the same order. It needn't be the one that was passed to the comparison.
 - Starts that don't rise are refused even if they'd be ignored, and a negative weight even if its

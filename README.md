@@ -168,7 +168,7 @@ A summary takes no budget. With 500,000 records and the 100,000 regions of a rep
 By rules and by outcomes, each change's outcomes are also copied, and by outcomes they're hashed too, so large ones take longer.
 
 ## The budget
-A few dozen rules can make more regions than would fit in memory, so the search stops after `budget` steps. A step is about one look at one range of values. The default is a billion, which took up to about 9 seconds and 1 GB in our trials with small outcomes and a few dozen fields at most. What an incomplete report lists is true, but it may leave out any number of changes, even if it's empty.
+A few dozen rules can make more regions than would fit in memory, so the search stops after `budget` steps. A step is about one look at one range of values. The default is a billion, which took up to about 9 seconds and 1 GB in our trials with small outcomes, up to 100,000 rules and a few dozen fields at most. Steps are slower in longer lists: a new default below a shuffled grid of a million rules took 11 seconds for half the default. What an incomplete report lists is true, but it may leave out any number of changes, even if it's empty.
 
 These times are from bench/main.stet, with the default budget, on made-up price tables whose rules overlap on five fields:
 
@@ -176,7 +176,7 @@ These times are from bench/main.stet, with the default budget, on made-up price 
 |-|-|-|-|
 | Ten outcomes changed | 3 ms | 20 ms | 0.3 s |
 | Five pairs of rules swapped | 6 ms | 40 ms | 0.5 s |
-| The default's outcome changed | 0.4 s | 0.7 s | 1.7 s |
+| The default's outcome changed | 0.3 s | 0.5 s | 1.2 s |
 | Every rule cut in two | 50 ms | incomplete | incomplete |
 
 ### Long plain tables
@@ -188,17 +188,19 @@ The default budget is enough for these, with the one exception below, and their 
 - **Checking any of those edits,** where the intended regions are a grid of up to 100,000 too, and each rule of either grid meets at most two of them.
 - **Putting a rule that matches everything** above a plain table on one field.
 
-In bench/plain.stet, with 100,000 rules, repricing and shuffling them all takes about half a second. The slowest of these edits takes 2 to 3 seconds, for a million regions.
+In bench/plain.stet, with 100,000 rules, repricing and shuffling them all takes about half a second. A new ban or default takes up to about 2 seconds. The slowest of these edits takes 2 to 4 seconds, for a million regions.
 
-The exception is a report of more than about 3.8 million ranges, since each range takes 200 steps to keep. That's some 1.2 million regions, or a dozen for every rule. We've only reached it on three fields, with two grids that are out of line with each other, and a ban or intended regions that cut through every rule. The worst that we found need 1.3 times the default to compare, and 3 times to check. With the default, such a check says `:escapes`, with an incomplete report.
+The exception is a report of more than about 3.8 million ranges, since each range takes 200 steps to keep. That's a million regions or more, or ten for every rule. We've only reached it on three fields, with intended regions that cut through every rule, or with a ban that does and two grids that are out of line with each other. The worst that we found need 1.3 times the default to compare, and 3 times to check. With the default, such a check says `:escapes`, with an incomplete report.
 
 ### Long lists of tiers
 *Tiers* are up to 100,000 "up to" rules on one field with their limits rising, or "from" rules with their limits falling. The default budget is enough to compare or check these edits, anywhere in the list:
 - **Moving a limit** between its neighbors'.
 - **Deleting a rule,** or **inserting one** in its place.
 
+One such edit takes about a tenth of a second. Each more goes through the list again, so moving 1,000 of 100,000 limits takes 5 seconds, and moving 2,000 runs out of budget.
+
 ### Lists that may run out of budget
-- **Rules that overlap many others,** when an edit affects most of them. That takes steps by the square of the list's length, or more. The default is enough to reprice 14,000 "up to" rules on one field, but not 20,000. A new outcome for the default can be too much as well, as it is with 3,000 of bench/main.stet's prices.
+- **Rules that overlap many others,** when an edit affects many of them. Each one takes steps by the list's length, or more. The default is enough to reprice 14,000 "up to" rules on one field, but not 20,000, and to move all the limits of 12,000, but not 14,000. One rule that's put above its place affects all those that it then hides. A new outcome for the default can be too much as well, as it is with 3,000 of bench/main.stet's prices.
 - **Rules with thousands of scattered categories** or ranges, since each look at a rule pays for them all. Repricing 560 rules, for 70 "up to" weights in each of eight zones of 5,000 postcodes, needs over three times the default. A long list above one such rule is costly too.
 - **Separate rules that aren't a grid,** if on the first field each one's values lie among those of hundreds of others. Repricing 14,000 rules that each have two skus far apart runs out. So does repricing 500 zones that each have 200 weight bands of their own, unless the schema declares the zone first.
 
@@ -244,13 +246,13 @@ These are proved for outcomes that are Ints, Texts or a sample variant (proved.s
 meaning.stet, census.stet and totals.stet define the proofs' terms.
 - That an edit never escapes its own report is only proved for outcomes that are Ints.
 - The proofs don't say how many steps a comparison needs, so they don't promise that any given budget is enough.
-- The limits on work count pairs and comparisons, and aren't limits on time or memory. That each of those takes time in proportion to its ranges isn't proved, and the benchmarks only time whole calls. The budget doesn't cover reading or indexing the rules, choosing the pairs, the size of an outcome, or writing out the regions.
+- The limits on work count pairs and comparisons, and aren't limits on time or memory. That each of those takes time in proportion to its ranges isn't proved, nor that choosing where to cut a piece is paid for, and the benchmarks only time whole calls. The budget doesn't cover reading or indexing the rules, choosing the pairs, the size of an outcome, or writing out the regions.
 - The proofs don't cover running out of memory, or what happens inside your outcome's `==`.
 - A few indexes are still checked at run time, though they're proved never to fail. Stet doesn't carry those proofs over to an importer, so a program that says `must not panic` itself can't call `compare` or `check_edit`, or make a summary. One that says `must only panic explicitly` or `must terminate` can.
 
 ## What's only tested
 - That a report is complete when the budget is ample, and that a larger budget only adds to a report.
-- That the default budget covers those edits of plain tables. Ten layouts are drawn at 4,000 rules, with a budget in proportion, and test/long_tables.stet has edits of 100,000.
+- That the default budget covers those edits of plain tables and of tiers. Ten layouts are drawn at 4,000 rules, and tiers at 2,000, with a budget in proportion. test/long_tables.stet and test/long_bans.stet have edits of 100,000.
 - That indexing the rules gives up quickly if they overlap too much. It's tried at most once, when an edit turns out to be large. Reports are proved exact with or without the index.
 - That some small edits of a long list take steps in proportion to its length: swapping two neighbors, and changing the outcome of one rule, or of the default in a table on one field. The longest list that's tested has 100,000 rules.
 - The order of the changes, and that a change's example has its region's lowest values.
@@ -260,7 +262,7 @@ meaning.stet, census.stet and totals.stet define the proofs' terms.
 - That `==` is quick, and takes two schemas to be equal just if they were declared alike. It too goes by such a hash.
 - The order of a summary's lines that tie in weight and count, and which of several faults is named.
 - That a group for each category gives the very same summary as by category, and that the order of a group's categories makes no difference. The proofs settle each line's count, weight and first record, but not the choice of its example or the order of ties.
-- How long a summary takes. test/long_summaries.stet has 100,000 regions and 500,000 records.
+- How long a summary takes. test/long_summaries.stet has 500,000 records, with 100,000 plain regions and with 20,000 scattered ones.
 - That a program can add the package with no warning of a panic, and release it with an outcome type of its own (test/importer.sh).
 
 Reports are also compared with two plain models. One tries every input of a small schema, and checks summaries too. The other draws schemas whose fields reach the ends of Int.

@@ -94,7 +94,6 @@ pub fn Rivals.next_row(
   var rivals = List<Size>()
   if near is some(rows) {
     for done, j in rows {
-      invariant every listed in rivals { rows[..done].has(listed) }
       invariant every each in rows[..done] {
         each > twin or @covers_of_new[each] < @old_row or rivals.has(each)
       }

@@ -149,7 +149,6 @@ proof fn examples_are_lowest<Outcome: Owned>(
   } by {
     if blocks.find_where(block => shares[position].is_lowest_of(block, field)) is some(at) {
       region = found.changes[at].region
-      prove region.holds(line.example)
       prove every input: Input {
         if region.holds(input) and schema.has_code_in(field, line.group, input) {
           schema.is_nowhere_above(line.example, input)

@@ -57,7 +57,7 @@ demo/main.stet is a longer program, which catches a shipping offer that override
 | `example` | One of its inputs, as a Map from each field's name to `:integer(n)` or `:category(name)` |
 | `count` | The number of its inputs, as a `big.Nat`, which has no upper limit |
 
-You can test reports, verdicts, changes and regions with `==`, as when you check today's report against an approved one. That takes time in proportion to the report, however many categories the schema has. Their schemas have to be declared alike, but needn't be the same value.
+You can test reports, verdicts, changes and regions with `==`, as when you check today's report against an approved one. That takes time in proportion to the report, however many categories the schema has. Their schemas have to be declared alike, but needn't be the same value. A category that's listed twice counts once, but schemas with (a, b) and (a, b, a) are unequal under `==`. A summary still takes them to be the same, since it only asks for the same fields and values in the same order.
 
 ## Summaries
 A summary divides a report's inputs into lines, and says how much of your traffic each one touches. The report can come from `compare`, or from an edit that escapes.

@@ -1,7 +1,7 @@
 // Worked examples, through the interface that a user sees.
 import rulediff {
-  BadCondition, Change, Findings, Report, Rule, RuleError, Schema, Value, Winner, at_least, at_most,
-  between, category_field, check_edit, compare, integer_field, one_of,
+  BadCondition, Change, Condition, Findings, Report, Rule, RuleError, Schema, Value, Winner,
+  at_least, at_most, between, category_field, check_edit, compare, integer_field, one_of,
 }
 
 fn tickets() -> Schema {
@@ -117,6 +117,23 @@ test "an edit isn't passed if the budget runs out, or if the intended region is 
     place: :intended(1),
     ..,
   }
+}
+
+fn refusal_of_check(before: [Rule<Int>], after: [Rule<Int>], intended: [List<Condition>]) -> Text {
+  schema = Schema.new([integer_field("age", 0, 99)])
+  _ = check_edit(schema, before, after, intended) catch e { return "{e}" }
+  "none"
+}
+
+test "the old rules are checked first, then the new ones, and then the intended regions" {
+  backwards = Rule { when: [between("age", 9, 5)], outcome: 1 }
+  intended: List<List<Condition>> = [[], [at_most("agee", 1)]]
+  expect refusal_of_check([child(), backwards], [backwards], intended)
+    == "old rule at index 1: the range of age from 9 to 5 is backwards"
+  expect refusal_of_check([child(), senior()], [backwards], intended)
+    == "new rule at index 0: the range of age from 9 to 5 is backwards"
+  expect refusal_of_check([child(), senior()], [senior()], intended)
+    == "intended region at index 1: there's no field named agee"
 }
 
 test "outcomes are compared with ==, so one that isn't equal to itself always changes" {

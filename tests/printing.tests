@@ -1,7 +1,8 @@
 // What a person reads has to say which inputs are meant, whatever the names are.
 import json
 import rulediff {
-  Condition, Input, Region, Rule, Schema, Value, category_field, compare, none_of, one_of,
+  Condition, Field, Input, Region, Rule, Schema, Value, category_field, compare, integer_field,
+  none_of, one_of,
 }
 
 // The region that changes when a list loses its only rule.
@@ -22,6 +23,27 @@ test printed_countries {
   ["Korea, Republic of"]   => `country in ["Korea, Republic of"]`
   ["Korea", "Republic of"] => `country in [Korea, "Republic of"]`
   [""]                     => `country in [""]`
+}
+
+test "a region quotes a category, and its example doesn't" {
+  schema = Schema.new([category_field("country", ["Korea, Republic of", "Japan"])])
+  korea = Rule { when: [one_of("country", ["Korea, Republic of"])], outcome: 1 }
+  expect compare(schema, [], [korea]) is :complete(found)
+    and found.changes is [change]
+    and "{change.region}" == `country in ["Korea, Republic of"]`
+    and "{change.example["country"]}" == "Korea, Republic of"
+}
+
+fn schema_refusal(fields: [Field]) -> Text {
+  _ = Schema.new(fields) catch e { return "{e}" }
+  "none"
+}
+
+test "a schema's error names the field" {
+  expect schema_refusal([integer_field("a", 0, 1), category_field("a", ["x"])])
+    == "two fields are named a"
+  expect schema_refusal([integer_field("net weight", 1, 0)])
+    == `the field "net weight" has no possible values`
 }
 
 fn refusal(condition: Condition) -> Text {

@@ -281,6 +281,63 @@ test "the grouping is checked first, then the regions, and then the weights" {
   expect summarize_by_category(fares(), report(), "day", refund) fails :negative_weight(0)
 }
 
+fn ages(oldest: Int = 99) -> Schema { Schema.new([integer_field("age", 0, oldest)]) }
+
+fn record_of(field: Str, take value: Value, weight: Int) -> Record {
+  Record { input: Map<Text, Value>.of_pairs([(field, value)]), weight }
+}
+
+test "an edit outside the schema is confined, and its empty report suits any schema" {
+  before: List<Rule<Int>> = [Rule { outcome: 12 }]
+  after = [Rule { when: [between("age", 100, 120)], outcome: 0 }] + before
+  found = compare(ages(), before, after)
+  expect findings(found).changes.is_empty()
+  expect check_edit(ages(), before, after, []) is :confined
+
+  traffic = [record_of("age", :integer(110), 3)]
+  expect written(summarize_by_rules(ages(), found, traffic), _ => "a line")
+    == ["complete: 0 inputs, 0 listed, 0 unlisted, 3 impossible at [0]"]
+  expect written(summarize_by_rules(ages(120), found, traffic), _ => "a line")
+    == ["complete: 0 inputs, 0 listed, 3 unlisted, 0 impossible at []"]
+}
+
+test "with no fields, every record has the one input" {
+  schema = Schema.new([])
+  found = compare(schema, [Rule { outcome: 1 }], [Rule { outcome: 2 }])
+  traffic = [Record { input: Input(), weight: 2 }, record_of("till", :integer(3), 5)]
+  summary = summarize_by_outcomes(schema, found, traffic)
+  expect written(summary, fare => from_to(fare.before, fare.after))
+    == ["1 to 2: 1, 7, record 0", "complete: 1 inputs, 7 listed, 0 unlisted, 0 impossible at []"]
+  expect summary is :complete(totals) and totals.lines[0].example.is_empty()
+}
+
+test "by outcomes, a line has its first change's example, even if another is lower" {
+  before = [
+    Rule { when: [between("age", 65, 99)], outcome: 5 },
+    Rule { when: [between("age", 0, 11)], outcome: 5 },
+    Rule { outcome: 9 },
+  ]
+  found = compare(ages(), before, before[2..])
+  summary = summarize_by_outcomes(ages(), found, [record_of("age", :integer(3), 4)])
+  expect written(summary, fare => from_to(fare.before, fare.after))
+    == ["5 to 9: 47, 4, record 0", "complete: 47 inputs, 4 listed, 0 unlisted, 0 impossible at []"]
+  expect summary is :complete(totals) and totals.lines[0].example["age"] == :integer(65)
+}
+
+test "a schema without a repeated category is unequal to one with it, but sums up its report" {
+  repeated = Schema.new([category_field("k", ["a", "b", "a"])])
+  plain = Schema.new([category_field("k", ["a", "b"])])
+  expect plain != repeated
+
+  found = compare(repeated, [Rule { outcome: 1 }], [Rule { outcome: 2 }])
+  summary = summarize_by_category(plain, found, "k", [record_of("k", :category("b"), 1)])
+  expect written(summary, name => name) == [
+    "b: 1, 1, record 0",
+    "a: 1, 0, none",
+    "complete: 2 inputs, 1 listed, 0 unlisted, 0 impossible at []",
+  ]
+}
+
 fn group(name: Str, take categories: List<Text>) -> CategoryGroup {
   CategoryGroup { name, categories }
 }

@@ -84,18 +84,18 @@ fn memberships_of(groups: [CategoryGroup]) -> Map<Text, Membership> {
 }
 
 // The position of each share's group.
-fn owners_of(shares: [Share], axis: Axis, groups: [CategoryGroup]) -> List<Size>
+fn find_groups(shares: [Share], axis: Axis, groups: [CategoryGroup]) -> List<Size>
     fails SummaryError {
   proved require are_single(shares, axis)
-  claim if succeeds { are_owners(result, shares, axis, groups) }
+  claim if succeeds { are_sole_groups(result, shares, axis, groups) }
   claim if fails error {
     any share in shares { is_gap_or_overlap(error, groups, axis.names[share.band.low]) }
   }
 
   memberships = memberships_of(groups)
-  var owners = List<Size>()
+  var group_of_share = List<Size>()
   for at, share in shares {
-    invariant are_owners(owners, shares[..at], axis, groups)
+    invariant are_sole_groups(group_of_share, shares[..at], axis, groups)
 
     category = axis.names[share.band.low]
     membership = memberships.get(category) else fail :category_in_no_group(category)
@@ -103,68 +103,78 @@ fn owners_of(shares: [Share], axis: Axis, groups: [CategoryGroup]) -> List<Size>
       fail :category_in_two_groups(category, membership.first, second)
     }
 
-    owners.push(membership.first)
+    group_of_share.push(membership.first)
   }
 
-  owners
+  group_of_share
 }
 
-// Makes a line for each group that owns a share, in the groups' order. Returns those, and the
+// Makes a line for each group that has a share, in the groups' order. Returns those, and the
 // position of each share's line.
 fn merge(
   schema: Schema,
   shares: [Share],
-  owners: [Size],
+  group_of_share: [Size],
   groups: [CategoryGroup],
 ) -> (List<Line<Text>>, List<Size>) {
-  proved require owners.size == shares.size and are_below(owners, groups.size)
+  proved require group_of_share.size == shares.size and are_below(group_of_share, groups.size)
   proved require groups.all_distinct(group => group.name)
   proved require every share in shares { schema.everything().holds(share.example) }
-  claim are_merged(result.0, result.1, schema, shares, owners, groups)
+  claim are_merged(result.0, result.1, schema, shares, group_of_share, groups)
 
-  pools = pools_of(shares, owners)
-  var lines = List<Line<Text>>(), positions = List<Size>()
+  pools = pools_of(shares, group_of_share)
+  var lines = List<Line<Text>>(), line_of_group = List<Size>()
   for at, group in groups {
-    invariant positions.size == at and every done in 0..at {
+    invariant line_of_group.size == at and every done in 0..at {
       if pools.has(done) {
-        positions[done] < lines.size and lines[positions[done]].group == groups[done].name
+        line_of_group[done] < lines.size and lines[line_of_group[done]].group == groups[done].name
       }
     }
 
     invariant lines.all_distinct(line => line.group)
-    invariant every line in lines { is_pooled(line, schema, shares, owners, groups[..at]) }
+    invariant every line in lines {
+      is_pooled(line, schema, shares, group_of_share, groups[..at])
+    }
 
-    positions.push(lines.size)
+    line_of_group.push(lines.size)
     pool = pools.get(at) else continue
     example = schema.input_at(shares[pool.first_share].example)
     lines.push(Line { group: group.name, count: pool.count, example })
   }
 
-  (lines, owners.map(owner => positions[owner]))
+  (lines, group_of_share.map(group_at => line_of_group[group_at]))
 }
 
 // The shares of a group that has some.
 type Pool { count: Nat, first_share: Size }
 
-spec fn is_pool(pool: Pool?, owner: Int, shares: [Share], owners: [Size], done: Int) -> Bool {
-  require 0 <= done <= owners.size
+spec fn is_pool(
+  pool: Pool?,
+  group_at: Int,
+  shares: [Share],
+  group_of_share: [Size],
+  done: Int,
+) -> Bool {
+  require 0 <= done <= group_of_share.size
 
-  (pool?.count.value() else 0) == count_owned(shares, owners, done, owner)
-    and pool?.first_share == owners[..done].find_where(each => each == owner)
+  (pool?.count.value() else 0) == count_in_group(shares, group_of_share, done, group_at)
+    and pool?.first_share == group_of_share[..done].find_where(each => each == group_at)
 }
 
 // The pools by their groups' positions.
-fn pools_of(shares: [Share], owners: [Size]) -> Map<Size, Pool> {
-  proved require owners.size == shares.size
-  claim every owner: Size {
-    is_pool(result.get(owner), owner, shares, owners, shares.size)
+fn pools_of(shares: [Share], group_of_share: [Size]) -> Map<Size, Pool> {
+  proved require group_of_share.size == shares.size
+  claim every group_at: Size {
+    is_pool(result.get(group_at), group_at, shares, group_of_share, shares.size)
   }
 
   var pools = Map<Size, Pool>()
   for at, share in shares {
-    invariant every owner: Size { is_pool(pools.get(owner), owner, shares, owners, at) }
+    invariant every group_at: Size {
+      is_pool(pools.get(group_at), group_at, shares, group_of_share, at)
+    }
 
-    edit pool = pools.get_or_insert(owners[at], Pool { count: Nat.zero(), first_share: at })
+    edit pool = pools.get_or_insert(group_of_share[at], Pool { count: Nat.zero(), first_share: at })
     pool.count = pool.count.add(share.count)
   }
 

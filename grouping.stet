@@ -43,22 +43,23 @@ fn summarize_by_key<Outcome: Owned, Group: Owned, K: Key + Copy + Owned>(
 
   blocks = checked_blocks(schema, report.found().changes)
   placements = place(schema, blocks, traffic)
-  var (lines, owners) = gather(report.found().changes, group_of, key_of)
-  homes = lines_by_region(placements, owners)
+  var (lines, line_of_change) = gather(report.found().changes, group_of, key_of)
+  line_of_record = lines_by_region(placements, line_of_change)
   spec unweighed = lines
-  weigh(edit lines, traffic, homes)
+  weigh(edit lines, traffic, line_of_record)
   spec weighed = lines
   summary = summary_of(report, lines, weights_of(traffic, placements))
   proof if found.is_sound(schema) {
     keys_divide(
-      unweighed, homes, schema, found, traffic, blocks, placements, owners, group_of, key_of,
+      unweighed, line_of_record, schema, found, traffic, blocks, placements, line_of_change,
+      group_of, key_of,
     )
     weights_are_true(summary.totals().traffic, schema, found, traffic, blocks, placements)
     totals_are_true(
       summary.totals(),
       weighed,
       unweighed,
-      homes,
+      line_of_record,
       schema,
       found,
       traffic,
@@ -104,21 +105,23 @@ fn summarize_by_field<Outcome: Owned>(
   shares = shares_of(blocks, field, bands)
   prove are_shares(shares, blocks, field)
   var lines = lines_of(schema, shares)
-  homes = lines_by_band(placements, field, shares)
+  line_of_record = find_shares(placements, field, shares)
   spec unweighed = lines
-  weigh(edit lines, traffic, homes)
+  weigh(edit lines, traffic, line_of_record)
   spec weighed = lines
   summary = summary_of(report, lines, weights_of(traffic, placements))
   proof if found.is_sound(schema) {
     examples_are_lowest(unweighed, schema, found, blocks, field, shares)
     prove every line in weighed { found.has_lowest(schema, field, line.group, line.example) }
-    bands_divide(unweighed, homes, schema, found, traffic, blocks, placements, field, shares)
+    bands_divide(
+      unweighed, line_of_record, schema, found, traffic, blocks, placements, field, shares,
+    )
     weights_are_true(summary.totals().traffic, schema, found, traffic, blocks, placements)
     totals_are_true(
       summary.totals(),
       weighed,
       unweighed,
-      homes,
+      line_of_record,
       schema,
       found,
       traffic,
@@ -241,15 +244,15 @@ fn gather<Outcome: Owned, Group: Owned, K: Key + Copy + Owned>(
 ) -> (List<Line<Group>>, List<Size>) {
   claim are_gathered(result.0, result.1, changes, group_of, key_of)
 
-  var lines = List<Line<Group>>(), owners = List<Size>(), positions = Map<K, Size>()
+  var lines = List<Line<Group>>(), line_of_change = List<Size>(), line_of_key = Map<K, Size>()
   for done, change in changes {
-    invariant are_gathered(lines, owners, changes[..done], group_of, key_of)
-    invariant every at, line in lines { positions.get(key_of(line.group)) == at }
-    invariant every key, at in positions { at < lines.size and key_of(lines[at].group) == key }
+    invariant are_gathered(lines, line_of_change, changes[..done], group_of, key_of)
+    invariant every at, line in lines { line_of_key.get(key_of(line.group)) == at }
+    invariant every key, at in line_of_key { at < lines.size and key_of(lines[at].group) == key }
 
     group = group_of(change)
-    at: Size = positions.get_or_insert(key_of(group), lines.size)
-    owners.push(at)
+    at: Size = line_of_key.get_or_insert(key_of(group), lines.size)
+    line_of_change.push(at)
     if at < lines.size {
       lines[at].count = lines[at].count.add(change.count)
     } else {
@@ -257,7 +260,7 @@ fn gather<Outcome: Owned, Group: Owned, K: Key + Copy + Owned>(
     }
   }
 
-  (lines, owners)
+  (lines, line_of_change)
 }
 
 fn summary_of<Outcome: Owned, Group: Owned>(

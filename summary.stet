@@ -263,26 +263,26 @@ pub fn summarize_by_groups<Outcome: Owned>(
     shares_have_changes(shares, schema, found, blocks, at, axis)
   }
 
-  owners = owners_of(shares, axis, groups)
-  var (lines, positions) = merge(schema, shares, owners, groups)
-  visited = lines_by_band(placements, at, shares)
-  homes = lines_by_share(visited, positions)
+  group_of_share = find_groups(shares, axis, groups)
+  var (lines, line_of_share) = merge(schema, shares, group_of_share, groups)
+  share_of_record = find_shares(placements, at, shares)
+  line_of_record = lines_by_share(share_of_record, line_of_share)
   spec unweighed = lines
-  weigh(edit lines, traffic, homes)
+  weigh(edit lines, traffic, line_of_record)
   spec weighed = lines
   summary = summary_of(report, lines, weights_of(traffic, placements))
   proof if found.is_sound(schema) {
-    visits_are_true(visited, schema, found, traffic, blocks, placements, at, shares)
+    visits_are_true(share_of_record, schema, found, traffic, blocks, placements, at, shares)
     groups_divide(
-      unweighed, homes, schema, found, traffic, field, axis, shares, owners, groups, positions,
-      visited,
+      unweighed, line_of_record, schema, found, traffic, field, axis, shares, group_of_share,
+      groups, line_of_share, share_of_record,
     )
     weights_are_true(summary.totals().traffic, schema, found, traffic, blocks, placements)
     totals_are_true(
       summary.totals(),
       weighed,
       unweighed,
-      homes,
+      line_of_record,
       schema,
       found,
       traffic,

@@ -24,23 +24,23 @@ fn place(schema: Schema, blocks: [read Block], traffic: [Record]) -> List<Placem
   })
 }
 
-// Each listed record's line, given each region's.
-fn lines_by_region(placements: [Placement], owners: [Size]) -> List<Size?> {
+// Each listed record's line, given each change's.
+fn lines_by_region(placements: [Placement], line_of_change: [Size]) -> List<Size?> {
   proved require every placement in placements {
-    if placement is :listed(region, _) { region < owners.size }
+    if placement is :listed(region, _) { region < line_of_change.size }
   }
 
-  claim follow_regions(result, placements, owners)
+  claim follow_regions(result, placements, line_of_change)
 
   placements.map(placement => if placement is :listed(region, _) {
-    some(owners[region])
+    some(line_of_change[region])
   } else {
     none
   })
 }
 
-// Each listed record's line, where there's one for each share.
-fn lines_by_band(placements: [Placement], field: Size, shares: [Share]) -> List<Size?> {
+// The position of each listed record's share.
+fn find_shares(placements: [Placement], field: Size, shares: [Share]) -> List<Size?> {
   proved require are_in_order(shares)
   proved require every placement in placements {
     if placement is :listed(_, point) {
@@ -49,8 +49,8 @@ fn lines_by_band(placements: [Placement], field: Size, shares: [Share]) -> List<
   }
 
   claim follow_bands(result, placements, field, shares)
-  claim every home in result {
-    if home is some(at) { at < shares.size }
+  claim every share in result {
+    if share is some(at) { at < shares.size }
   }
 
   placements.map(placement => {
@@ -60,22 +60,21 @@ fn lines_by_band(placements: [Placement], field: Size, shares: [Share]) -> List<
 }
 
 // Each listed record's line, given each record's share and each share's line.
-fn lines_by_share(visited: [Size?], positions: [Size]) -> List<Size?> {
-  proved require every share in visited {
-    if share is some(at) { at < positions.size }
+fn lines_by_share(share_of_record: [Size?], line_of_share: [Size]) -> List<Size?> {
+  proved require every share in share_of_record {
+    if share is some(at) { at < line_of_share.size }
   }
 
-  claim follow_shares(result, visited, positions)
+  claim follow_shares(result, share_of_record, line_of_share)
 
-  visited.map(share => share.map(at => positions[at]))
+  share_of_record.map(share => share.map(at => line_of_share[at]))
 }
 
-// `homes` has the position of each listed record's line.
-fn weigh<Group: Owned>(edit lines: [Line<Group>], traffic: [Record], homes: [Size?]) {
-  proved require are_weights(traffic) and homes.size == traffic.size
-  claim are_weighed(lines, old lines, traffic, homes)
+fn weigh<Group: Owned>(edit lines: [Line<Group>], traffic: [Record], line_of_record: [Size?]) {
+  proved require are_weights(traffic) and line_of_record.size == traffic.size
+  claim are_weighed(lines, old lines, traffic, line_of_record)
 
-  loads = loads_of(traffic, homes)
+  loads = loads_of(traffic, line_of_record)
   for at, edit line in lines {
     load = loads.get(at)
     (line.weight, line.first_record) = (nat_of(load?.weight else 0), load?.first_record)
@@ -89,29 +88,29 @@ spec fn is_load(
   load: Load?,
   position: Int,
   traffic: [Record],
-  homes: [Size?],
+  line_of_record: [Size?],
   records: Int,
 ) -> Bool {
-  require 0 <= records <= homes.size
+  require 0 <= records <= line_of_record.size
 
-  weight = weight_by(traffic, homes, records, home => home == position)
+  weight = weight_by(traffic, line_of_record, records, each => each == position)
   0 <= weight <= records << 63
     and (load?.weight else 0) == weight
-    and load?.first_record == homes[..records].find_where(home => home == position)
+    and load?.first_record == line_of_record[..records].find_where(each => each == position)
 }
 
 // The loads by their lines' positions, given each record's line.
-fn loads_of(traffic: [Record], homes: [Size?]) -> Map<Size, Load> {
-  proved require are_weights(traffic) and homes.size == traffic.size
+fn loads_of(traffic: [Record], line_of_record: [Size?]) -> Map<Size, Load> {
+  proved require are_weights(traffic) and line_of_record.size == traffic.size
   claim every line: Size {
-    is_load(result.get(line), line, traffic, homes, traffic.size)
+    is_load(result.get(line), line, traffic, line_of_record, traffic.size)
   }
 
   var loads = Map<Size, Load>()
   for at, record in traffic {
-    invariant every each: Size { is_load(loads.get(each), each, traffic, homes, at) }
+    invariant every each: Size { is_load(loads.get(each), each, traffic, line_of_record, at) }
 
-    line = homes[at] else continue
+    line = line_of_record[at] else continue
     loads.get_or_insert(line, Load { weight: 0, first_record: at }).weight += record.weight
   }
 

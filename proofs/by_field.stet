@@ -33,10 +33,15 @@ spec fn are_lines_of(lines: [Line<Range>], schema: Schema, shares: [Share]) -> B
   }
 }
 
-spec fn follow_bands(homes: [Size?], placements: [Placement], field: Int, shares: [Share]) -> Bool {
-  homes.size == placements.size and every at, placement in placements {
+spec fn follow_bands(
+  share_of_record: [Size?],
+  placements: [Placement],
+  field: Int,
+  shares: [Share],
+) -> Bool {
+  share_of_record.size == placements.size and every at, placement in placements {
     every position, share in shares {
-      (homes[at] == position)
+      (share_of_record[at] == position)
         == (placement is :listed(_, point) and is_in_band(point, field, share.band))
     }
   }
@@ -44,7 +49,7 @@ spec fn follow_bands(homes: [Size?], placements: [Placement], field: Int, shares
 
 proof fn bands_divide<Outcome: Owned>(
   lines: [Line<Range>],
-  homes: [Size?],
+  line_of_record: [Size?],
   schema: Schema,
   found: Findings<Outcome>,
   traffic: [Record],
@@ -58,10 +63,10 @@ proof fn bands_divide<Outcome: Owned>(
     are_placed(placements, schema, blocks, traffic)
   require are_shares(shares, blocks, field),
     are_lines_of(lines, schema, shares),
-    follow_bands(homes, placements, field, shares)
+    follow_bands(line_of_record, placements, field, shares)
   claim do_divide(
     lines,
-    homes,
+    line_of_record,
     schema,
     found,
     traffic,
@@ -75,23 +80,20 @@ proof fn bands_divide<Outcome: Owned>(
     if found.changes.find_where(change => change.region.holds(input)) is some(at)
         and schema.point_of(input) is some(point) {
       prove blocks[at].holds(point)
-      if shares.find_where(share => is_in_band(point, field, share.band)) is some(home) {
+      if shares.find_where(share => is_in_band(point, field, share.band)) is some(own) {
         prove every position, line in lines {
-          found.lists_by_code(schema, field, line.group, input) == (position == home)
+          found.lists_by_code(schema, field, line.group, input) == (position == own)
         }
 
-        counting.just_one(
-          lines,
-          home,
-          line => found.lists_by_code(schema, field, line.group, input),
-        )
+        counting.just_one(lines, own, line => found.lists_by_code(schema, field, line.group, input))
       }
     }
   }
 
   prove every at, record in traffic {
     every position, line in lines {
-      (homes[at] == position) == found.lists_by_code(schema, field, line.group, record.input)
+      (line_of_record[at] == position)
+        == found.lists_by_code(schema, field, line.group, record.input)
     }
   } by {
     placement_is_true(placements[at], record.input, schema, found, blocks)

@@ -14,17 +14,22 @@ spec fn is_sole_group(groups: [CategoryGroup], position: Int, category: Text) ->
     and every at, group in groups { group.categories.has(category) == (at == position) }
 }
 
-spec fn are_owners(owners: [Size], shares: [Share], axis: Axis, groups: [CategoryGroup]) -> Bool {
-  are_single(shares, axis) and owners.size == shares.size and every at, share in shares {
-    is_sole_group(groups, owners[at], axis.names[share.band.low])
+spec fn are_sole_groups(
+  group_of_share: [Size],
+  shares: [Share],
+  axis: Axis,
+  groups: [CategoryGroup],
+) -> Bool {
+  are_single(shares, axis) and group_of_share.size == shares.size and every at, share in shares {
+    is_sole_group(groups, group_of_share[at], axis.names[share.band.low])
   }
 }
 
 // The total of the first few shares, where they have this owner.
-spec fn count_owned(shares: [Share], owners: [Size], done: Int, owner: Int) -> Int {
-  if not (0 < done <= min(shares.size, owners.size)) { return 0 }
-  count_owned(shares, owners, done - 1, owner)
-    + if owners[done - 1] == owner { shares[done - 1].count.value() } else { 0 }
+spec fn count_in_group(shares: [Share], group_of_share: [Size], done: Int, group_at: Int) -> Int {
+  if not (0 < done <= min(shares.size, group_of_share.size)) { return 0 }
+  count_in_group(shares, group_of_share, done - 1, group_at)
+    + if group_of_share[done - 1] == group_at { shares[done - 1].count.value() } else { 0 }
 }
 
 // Whether the line has a group's name, the total of its shares, and the example of one.
@@ -32,39 +37,45 @@ spec fn is_pooled(
   line: Line<Text>,
   schema: Schema,
   shares: [Share],
-  owners: [Size],
+  group_of_share: [Size],
   groups: [CategoryGroup],
 ) -> Bool {
-  owners.size == shares.size and any at, owner in owners {
-    owner < groups.size
-      and line.group == groups[owner].name
-      and line.count.value() == count_owned(shares, owners, shares.size, owner)
+  group_of_share.size == shares.size and any at, group_at in group_of_share {
+    group_at < groups.size
+      and line.group == groups[group_at].name
+      and line.count.value() == count_in_group(shares, group_of_share, shares.size, group_at)
       and schema.encodes(line.example, shares[at].example)
   }
 }
 
 spec fn are_merged(
   lines: [Line<Text>],
-  positions: [Size],
+  line_of_share: [Size],
   schema: Schema,
   shares: [Share],
-  owners: [Size],
+  group_of_share: [Size],
   groups: [CategoryGroup],
 ) -> Bool {
-  positions.size == owners.size
-    and are_below(positions, lines.size)
-    and are_below(owners, groups.size)
-    and (every at, owner in owners { lines[positions[at]].group == groups[owner].name })
+  line_of_share.size == group_of_share.size
+    and are_below(line_of_share, lines.size)
+    and are_below(group_of_share, groups.size)
+    and (every at, group_at in group_of_share {
+      lines[line_of_share[at]].group == groups[group_at].name
+    })
     and lines.all_distinct(line => line.group)
-    and every line in lines { is_pooled(line, schema, shares, owners, groups) }
+    and every line in lines { is_pooled(line, schema, shares, group_of_share, groups) }
 }
 
-spec fn follow_shares(homes: [Size?], visited: [Size?], positions: [Size]) -> Bool {
-  homes.size == visited.size and every at, home in homes {
-    if visited[at] is some(share) {
-      share < positions.size and home == positions[share]
+spec fn follow_shares(
+  line_of_record: [Size?],
+  share_of_record: [Size?],
+  line_of_share: [Size],
+) -> Bool {
+  line_of_record.size == share_of_record.size and every at, line in line_of_record {
+    if share_of_record[at] is some(share) {
+      share < line_of_share.size and line == line_of_share[share]
     } else {
-      home is none
+      line is none
     }
   }
 }
@@ -143,12 +154,12 @@ proof fn categories_share_out<Outcome: Owned>(
     if found.changes.find_where(change => change.region.holds(input)) is some(at)
         and schema.point_of(input) is some(point) {
       prove blocks[at].holds(point)
-      if shares.find_where(share => is_in_band(point, field, share.band)) is some(home) {
+      if shares.find_where(share => is_in_band(point, field, share.band)) is some(own) {
         prove every position, share in shares {
-          found.lists_in_share(axis, share, input) == (position == home)
+          found.lists_in_share(axis, share, input) == (position == own)
         }
 
-        counting.just_one(shares, home, share => found.lists_in_share(axis, share, input))
+        counting.just_one(shares, own, share => found.lists_in_share(axis, share, input))
       }
     }
   }
@@ -219,23 +230,23 @@ proof fn point_has_an_input(schema: Schema, point: Point) {
   claim schema.encodes(input_for(schema, point, schema.axes.size), point)
 }
 
-// Whether `visited` has the position of each listed record's share.
+// Whether `share_of_record` has the position of each listed record's share.
 spec fn are_visits<Outcome: Owned>(
-  visited: [Size?],
+  share_of_record: [Size?],
   traffic: [Record],
   shares: [Share],
   found: Findings<Outcome>,
   axis: Axis,
 ) -> Bool {
-  visited.size == traffic.size and every at, record in traffic {
+  share_of_record.size == traffic.size and every at, record in traffic {
     every position, share in shares {
-      (visited[at] == position) == found.lists_in_share(axis, share, record.input)
+      (share_of_record[at] == position) == found.lists_in_share(axis, share, record.input)
     }
   }
 }
 
 proof fn visits_are_true<Outcome: Owned>(
-  visited: [Size?],
+  share_of_record: [Size?],
   schema: Schema,
   found: Findings<Outcome>,
   traffic: [Record],
@@ -249,12 +260,13 @@ proof fn visits_are_true<Outcome: Owned>(
     are_placed(placements, schema, blocks, traffic)
   require field < schema.axes.size,
     are_single(shares, schema.axes[field]),
-    follow_bands(visited, placements, field, shares)
-  claim are_visits(visited, traffic, shares, found, schema.axes[field])
+    follow_bands(share_of_record, placements, field, shares)
+  claim are_visits(share_of_record, traffic, shares, found, schema.axes[field])
 
   prove every at, record in traffic {
     every position, share in shares {
-      (visited[at] == position) == found.lists_in_share(schema.axes[field], share, record.input)
+      (share_of_record[at] == position)
+        == found.lists_in_share(schema.axes[field], share, record.input)
     }
   } by {
     placement_is_true(placements[at], record.input, schema, found, blocks)
@@ -263,28 +275,29 @@ proof fn visits_are_true<Outcome: Owned>(
 
 proof fn groups_divide<Outcome: Owned>(
   lines: [Line<Text>],
-  homes: [Size?],
+  line_of_record: [Size?],
   schema: Schema,
   found: Findings<Outcome>,
   traffic: [Record],
   field: Str,
   axis: Axis,
   shares: [Share],
-  owners: [Size],
+  group_of_share: [Size],
   groups: [CategoryGroup],
-  positions: [Size],
-  visited: [Size?],
+  line_of_share: [Size],
+  share_of_record: [Size?],
 ) {
   require field == axis.field.name
   require do_share_out(shares, schema, found, axis),
-    are_visits(visited, traffic, shares, found, axis)
-  require groups.all_distinct(group => group.name), are_owners(owners, shares, axis, groups)
-  require are_merged(lines, positions, schema, shares, owners, groups),
-    follow_shares(homes, visited, positions)
+    are_visits(share_of_record, traffic, shares, found, axis)
+  require groups.all_distinct(group => group.name),
+    are_sole_groups(group_of_share, shares, axis, groups)
+  require are_merged(lines, line_of_share, schema, shares, group_of_share, groups),
+    follow_shares(line_of_record, share_of_record, line_of_share)
 
   claim do_divide(
     lines,
-    homes,
+    line_of_record,
     schema,
     found,
     traffic,
@@ -302,7 +315,8 @@ proof fn groups_divide<Outcome: Owned>(
     every input: Input {
       if found.lists_in_share(axis, share, input) {
         every name: Text {
-          found.lists_in_group(field, groups, name, input) == (name == groups[owners[at]].name)
+          found.lists_in_group(field, groups, name, input)
+            == (name == groups[group_of_share[at]].name)
         }
       }
     }
@@ -312,7 +326,7 @@ proof fn groups_divide<Outcome: Owned>(
     every input: Input {
       if found.lists_in_share(axis, share, input) {
         every position, line in lines {
-          found.lists_in_group(field, groups, line.group, input) == (position == positions[at])
+          found.lists_in_group(field, groups, line.group, input) == (position == line_of_share[at])
         }
       }
     }
@@ -325,7 +339,7 @@ proof fn groups_divide<Outcome: Owned>(
     if shares.find_where(share => found.lists_in_share(axis, share, input)) is some(at) {
       counting.just_one(
         lines,
-        positions[at],
+        line_of_share[at],
         line => found.lists_in_group(field, groups, line.group, input),
       )
     }
@@ -333,19 +347,20 @@ proof fn groups_divide<Outcome: Owned>(
 
   prove every at, record in traffic {
     every position, line in lines {
-      (homes[at] == position) == found.lists_in_group(field, groups, line.group, record.input)
+      (line_of_record[at] == position)
+        == found.lists_in_group(field, groups, line.group, record.input)
     }
   }
 
-  prove every owner, group in groups {
+  prove every group_at, group in groups {
     every census: Census {
       if census.is_of(schema) {
-        count_owned(shares, owners, shares.size, owner)
+        count_in_group(shares, group_of_share, shares.size, group_at)
           == census.inputs.count(input => found.lists_in_group(field, groups, group.name, input))
       }
     }
   } by {
-    group_is_counted(schema, found, census, axis, shares, owners, groups, owner)
+    group_is_counted(schema, found, census, axis, shares, group_of_share, groups, group_at)
   }
 
   prove every line in lines {
@@ -353,7 +368,7 @@ proof fn groups_divide<Outcome: Owned>(
   }
 }
 
-spec fn CategoryGroup.owns(self, axis: Axis, share: Share) -> Bool {
+spec fn CategoryGroup.has_share(self, axis: Axis, share: Share) -> Bool {
   axis.names.get(share.band.low) is some(category) and @categories.has(category)
 }
 
@@ -364,40 +379,47 @@ proof fn group_is_counted<Outcome: Owned>(
   census: Census,
   axis: Axis,
   shares: [Share],
-  owners: [Size],
+  group_of_share: [Size],
   groups: [CategoryGroup],
-  owner: Int,
+  group_at: Int,
 ) {
   require census.is_of(schema), do_share_out(shares, schema, found, axis)
   require groups.all_distinct(group => group.name),
-    are_owners(owners, shares, axis, groups),
-    0 <= owner < groups.size
-  claim count_owned(shares, owners, shares.size, owner) == census.inputs.count(
-    input => found.lists_in_group(axis.field.name, groups, groups[owner].name, input)
+    are_sole_groups(group_of_share, shares, axis, groups),
+    0 <= group_at < groups.size
+  claim count_in_group(shares, group_of_share, shares.size, group_at) == census.inputs.count(
+    input => found.lists_in_group(axis.field.name, groups, groups[group_at].name, input)
   )
 
-  group = groups[owner]
-  owners_agree(shares, owners, shares.size, owner, share => group.owns(axis, share))
+  group = groups[group_at]
+  group_counts_agree(
+    shares,
+    group_of_share,
+    shares.size,
+    group_at,
+    share => group.has_share(axis, share),
+  )
   counting.count_both_ways(
     shares,
     census.inputs,
-    (share, input) => group.owns(axis, share) and found.lists_in_share(axis, share, input),
+    (share, input) => group.has_share(axis, share) and found.lists_in_share(axis, share, input),
   )
   prove every share in shares {
     census.inputs.count(
-      input => group.owns(axis, share) and found.lists_in_share(axis, share, input)
-    ) == if group.owns(axis, share) { share.count.value() } else { 0 }
+      input => group.has_share(axis, share) and found.lists_in_share(axis, share, input)
+    ) == if group.has_share(axis, share) { share.count.value() } else { 0 }
   } by {
-    cases group.owns(axis, share)
+    cases group.has_share(axis, share)
   }
 
   prove every input in census.inputs {
-    shares.count(share => group.owns(axis, share) and found.lists_in_share(axis, share, input))
+    shares.count(share => group.has_share(axis, share) and found.lists_in_share(axis, share, input))
       == Int(found.lists_in_group(axis.field.name, groups, group.name, input))
   } by {
     prove every share in shares {
       if found.lists_in_share(axis, share, input) {
-        group.owns(axis, share) == found.lists_in_group(axis.field.name, groups, group.name, input)
+        group.has_share(axis, share)
+          == found.lists_in_group(axis.field.name, groups, group.name, input)
       }
     }
 
@@ -405,19 +427,21 @@ proof fn group_is_counted<Outcome: Owned>(
   }
 }
 
-proof fn owners_agree(
+proof fn group_counts_agree(
   shares: [Share],
-  owners: [Size],
+  group_of_share: [Size],
   done: Int,
-  owner: Int,
-  is_owned: fn(Share) -> Bool,
+  group_at: Int,
+  is_in_group: fn(Share) -> Bool,
 ) {
-  require 0 <= done <= shares.size, owners.size == shares.size
-  require every at, share in shares { is_owned(share) == (owners[at] == owner) }
-  claim count_owned(shares, owners, done, owner)
-    == shares[..done].sum(share => if is_owned(share) { share.count.value() } else { 0 })
+  require 0 <= done <= shares.size, group_of_share.size == shares.size
+  require every at, share in shares { is_in_group(share) == (group_of_share[at] == group_at) }
+  claim count_in_group(shares, group_of_share, done, group_at)
+    == shares[..done].sum(share => if is_in_group(share) { share.count.value() } else { 0 })
 
-  if done > 0 { owners_agree(shares, owners, done - 1, owner, is_owned) }
+  if done > 0 {
+    group_counts_agree(shares, group_of_share, done - 1, group_at, is_in_group)
+  }
 }
 
 // Weighing and sorting lose no group's line.

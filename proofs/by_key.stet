@@ -3,15 +3,15 @@ part of rulediff
 
 spec fn are_gathered<Outcome: Owned, Group: Owned, K: Key + Owned>(
   lines: [Line<Group>],
-  owners: [Size],
+  line_of_change: [Size],
   changes: [Change<Outcome>],
   group_of: fn(Change<Outcome>) -> Group,
   key_of: fn(Group) -> K,
 ) -> Bool {
-  owners.size == changes.size
-    and are_below(owners, lines.size)
+  line_of_change.size == changes.size
+    and are_below(line_of_change, lines.size)
     and (every at, change in changes {
-      key_of(group_of(change)) == key_of(lines[owners[at]].group)
+      key_of(group_of(change)) == key_of(lines[line_of_change[at]].group)
     })
     and lines.all_distinct(line => key_of(line.group))
     and (every line in lines {
@@ -39,36 +39,40 @@ spec fn Findings.lists_by_key<Outcome: Owned, Group: Owned, K: Key + Owned>(
   @lists_under(input, change => key_of(group_of(change)) == key_of(group))
 }
 
-spec fn follow_regions(homes: [Size?], placements: [Placement], owners: [Size]) -> Bool {
-  homes.size == placements.size and every at, placement in placements {
+spec fn follow_regions(
+  line_of_record: [Size?],
+  placements: [Placement],
+  line_of_change: [Size],
+) -> Bool {
+  line_of_record.size == placements.size and every at, placement in placements {
     if placement is :listed(region, _) {
-      region < owners.size and homes[at] == owners[region]
+      region < line_of_change.size and line_of_record[at] == line_of_change[region]
     } else {
-      homes[at] is none
+      line_of_record[at] is none
     }
   }
 }
 
 proof fn keys_divide<Outcome: Owned, Group: Owned, K: Key + Owned>(
   lines: [Line<Group>],
-  homes: [Size?],
+  line_of_record: [Size?],
   schema: Schema,
   found: Findings<Outcome>,
   traffic: [Record],
   blocks: [read Block],
   placements: [Placement],
-  owners: [Size],
+  line_of_change: [Size],
   group_of: fn(Change<Outcome>) -> Group,
   key_of: fn(Group) -> K,
 ) {
   require found.is_sound(schema),
     are_blocks_of(blocks, found.changes),
     are_placed(placements, schema, blocks, traffic)
-  require are_gathered(lines, owners, found.changes, group_of, key_of),
-    follow_regions(homes, placements, owners)
+  require are_gathered(lines, line_of_change, found.changes, group_of, key_of),
+    follow_regions(line_of_record, placements, line_of_change)
   claim do_divide(
     lines,
-    homes,
+    line_of_record,
     schema,
     found,
     traffic,
@@ -80,18 +84,21 @@ proof fn keys_divide<Outcome: Owned, Group: Owned, K: Key + Owned>(
       == Int(found.lists(input))
   } by {
     if found.changes.find_where(change => change.region.holds(input)) is some(at) {
-      input_follows_its_change(lines, schema, found, owners, input, at, group_of, key_of)
+      input_follows_its_change(lines, schema, found, line_of_change, input, at, group_of, key_of)
     }
   }
 
   prove every at, record in traffic {
     every position, line in lines {
-      (homes[at] == position) == found.lists_by_key(line.group, record.input, group_of, key_of)
+      (line_of_record[at] == position)
+        == found.lists_by_key(line.group, record.input, group_of, key_of)
     }
   } by {
     placement_is_true(placements[at], record.input, schema, found, blocks)
     if placements[at] is :listed(region, _) {
-      input_follows_its_change(lines, schema, found, owners, record.input, region, group_of, key_of)
+      input_follows_its_change(
+        lines, schema, found, line_of_change, record.input, region, group_of, key_of,
+      )
     }
   }
 
@@ -116,16 +123,17 @@ proof fn input_follows_its_change<Outcome: Owned, Group: Owned, K: Key + Owned>(
   lines: [Line<Group>],
   schema: Schema,
   found: Findings<Outcome>,
-  owners: [Size],
+  line_of_change: [Size],
   input: Input,
   at: Int,
   group_of: fn(Change<Outcome>) -> Group,
   key_of: fn(Group) -> K,
 ) {
-  require found.is_sound(schema), are_gathered(lines, owners, found.changes, group_of, key_of)
+  require found.is_sound(schema),
+    are_gathered(lines, line_of_change, found.changes, group_of, key_of)
   require 0 <= at < found.changes.size, found.changes[at].region.holds(input)
   claim every position, line in lines {
-    (owners[at] == position) == found.lists_by_key(line.group, input, group_of, key_of)
+    (line_of_change[at] == position) == found.lists_by_key(line.group, input, group_of, key_of)
   }
 
   claim lines.count(line => found.lists_by_key(line.group, input, group_of, key_of)) == 1

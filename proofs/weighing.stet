@@ -71,9 +71,9 @@ spec fn Weights.follow(self, traffic: [Record], placements: [Placement]) -> Bool
 }
 
 // Whether this line, which is at that position, has the traffic that's sent there.
-spec fn Line.has_load(self, position: Int, traffic: [Record], homes: [Size?]) -> Bool {
-  @weight.value() == weight_by(traffic, homes, traffic.size, home => home == position)
-    and @first_record == homes.find_where(home => home == position)
+spec fn Line.has_load(self, position: Int, traffic: [Record], line_of_record: [Size?]) -> Bool {
+  @weight.value() == weight_by(traffic, line_of_record, traffic.size, each => each == position)
+    and @first_record == line_of_record.find_where(each => each == position)
 }
 
 proof fn placement_is_true<Outcome: Owned>(
@@ -139,10 +139,11 @@ proof fn weights_are_true<Outcome: Owned>(
   )
 }
 
-// Whether the lines divide up the listed inputs, and `homes` sends each record to its own line.
+// Whether the lines divide up the listed inputs, and `line_of_record` sends each record to its own
+// line.
 spec fn do_divide<Outcome: Owned, Group: Owned>(
   lines: [Line<Group>],
-  homes: [Size?],
+  line_of_record: [Size?],
   schema: Schema,
   found: Findings<Outcome>,
   traffic: [Record],
@@ -152,9 +153,11 @@ spec fn do_divide<Outcome: Owned, Group: Owned>(
     lines.count(line => belongs(line.group, input)) == Int(found.lists(input))
   })
     and (every line in lines { line.is_counted(schema, belongs) })
-    and homes.size == traffic.size
+    and line_of_record.size == traffic.size
     and every at, record in traffic {
-      every position, line in lines { (homes[at] == position) == belongs(line.group, record.input) }
+      every position, line in lines {
+        (line_of_record[at] == position) == belongs(line.group, record.input)
+      }
     }
 }
 
@@ -162,10 +165,10 @@ spec fn are_weighed<Group: Owned>(
   lines: [Line<Group>],
   unweighed: [Line<Group>],
   traffic: [Record],
-  homes: [Size?],
+  line_of_record: [Size?],
 ) -> Bool {
   lines.size == unweighed.size and every at, line in lines {
-    line.has_load(at, traffic, homes)
+    line.has_load(at, traffic, line_of_record)
       and identical(line.group, unweighed[at].group)
       and line.count == unweighed[at].count
       and identical(line.example, unweighed[at].example)
@@ -177,14 +180,16 @@ proof fn totals_are_true<Outcome: Owned, Group: Owned>(
   totals: Totals<Group>,
   lines: [Line<Group>],
   unweighed: [Line<Group>],
-  homes: [Size?],
+  line_of_record: [Size?],
   schema: Schema,
   found: Findings<Outcome>,
   traffic: [Record],
   belongs: fn(Group, Input) -> Bool,
 ) {
-  require found.is_sound(schema), do_divide(unweighed, homes, schema, found, traffic, belongs)
-  require are_weighed(lines, unweighed, traffic, homes), is_permutation(totals.lines, lines)
+  require found.is_sound(schema),
+    do_divide(unweighed, line_of_record, schema, found, traffic, belongs)
+  require are_weighed(lines, unweighed, traffic, line_of_record),
+    is_permutation(totals.lines, lines)
   require totals.count == found.count, totals.traffic.are_true(schema, found, traffic)
   claim totals.are_true(schema, found, traffic, belongs)
 
@@ -202,9 +207,9 @@ proof fn totals_are_true<Outcome: Owned, Group: Owned>(
   prove every position, line in lines { line.is_weighed(traffic, belongs) } by {
     marks_agree(
       traffic,
-      homes,
+      line_of_record,
       traffic.size,
-      home => home == position,
+      each => each == position,
       input => belongs(line.group, input),
     )
   }

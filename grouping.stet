@@ -113,9 +113,11 @@ fn summarize_by_field<Outcome: Owned>(
   proof if found.is_sound(schema) {
     examples_are_lowest(unweighed, schema, found, blocks, field, shares)
     prove every line in weighed { found.has_lowest(schema, field, line.group, line.example) }
-    bands_divide(
-      unweighed, line_of_record, schema, found, traffic, blocks, placements, field, shares,
+    shares_divide(shares, schema, found, blocks, field)
+    records_find_their_shares(
+      line_of_record, shares, schema, found, traffic, blocks, placements, field,
     )
+    bands_divide(unweighed, line_of_record, schema, found, traffic, field, shares)
     weights_are_true(summary.totals().traffic, schema, found, traffic, blocks, placements)
     totals_are_true(
       summary.totals(),

@@ -259,7 +259,7 @@ pub fn summarize_by_groups<Outcome: Owned>(
   placements = place(schema, blocks, traffic)
   shares = category_shares(schema, blocks, at)
   proof if found.is_sound(schema) {
-    categories_share_out(shares, schema, found, blocks, at)
+    shares_divide(shares, schema, found, blocks, at)
     shares_have_changes(shares, schema, found, blocks, at, axis)
   }
 
@@ -272,9 +272,11 @@ pub fn summarize_by_groups<Outcome: Owned>(
   spec weighed = lines
   summary = summary_of(report, lines, weights_of(traffic, placements))
   proof if found.is_sound(schema) {
-    visits_are_true(share_of_record, schema, found, traffic, blocks, placements, at, shares)
+    records_find_their_shares(
+      share_of_record, shares, schema, found, traffic, blocks, placements, at,
+    )
     groups_divide(
-      unweighed, line_of_record, schema, found, traffic, field, axis, shares, group_of_share,
+      unweighed, line_of_record, schema, found, traffic, at, field, axis, shares, group_of_share,
       groups, line_of_share, share_of_record,
     )
     weights_are_true(summary.totals().traffic, schema, found, traffic, blocks, placements)

@@ -1,4 +1,5 @@
-// Why lines by category or by bands divide up the listed inputs. None of this is compiled.
+// Why a field's shares divide up the listed inputs, and so lines by category or by bands do. None
+// of this is compiled.
 part of rulediff
 
 spec fn Schema.has_code_in(self, field: Int, band: Range, input: Input) -> Bool {
@@ -47,23 +48,147 @@ spec fn follow_bands(
   }
 }
 
-proof fn bands_divide<Outcome: Owned>(
-  lines: [Line<Range>],
-  line_of_record: [Size?],
+// What the shares mean for inputs, so that a grouping's own proof needn't speak of blocks and
+// points.
+spec fn do_share_out<Outcome: Owned>(
+  shares: [Share],
+  schema: Schema,
+  found: Findings<Outcome>,
+  field: Int,
+) -> Bool {
+  (every input: Input {
+    shares.count(share => found.lists_by_code(schema, field, share.band, input))
+      == Int(found.lists(input))
+  })
+    and (every share in shares {
+      every input: Input {
+        if schema.encodes(input, share.example) {
+          found.lists_by_code(schema, field, share.band, input)
+        }
+      }
+    })
+    and every share in shares {
+      every census: Census {
+        if census.is_of(schema) {
+          share.count.value()
+            == census.inputs.count(input => found.lists_by_code(schema, field, share.band, input))
+        }
+      }
+    }
+}
+
+// Whether each record is sent to the share that has its input, and to no other.
+spec fn are_own_shares<Outcome: Owned>(
+  share_of_record: [Size?],
+  shares: [Share],
+  schema: Schema,
+  found: Findings<Outcome>,
+  traffic: [Record],
+  field: Int,
+) -> Bool {
+  share_of_record.size == traffic.size and every at, record in traffic {
+    every position, share in shares {
+      (share_of_record[at] == position)
+        == found.lists_by_code(schema, field, share.band, record.input)
+    }
+  }
+}
+
+proof fn shares_divide<Outcome: Owned>(
+  shares: [Share],
+  schema: Schema,
+  found: Findings<Outcome>,
+  blocks: [read Block],
+  field: Size,
+) {
+  require found.is_sound(schema),
+    are_blocks_of(blocks, found.changes),
+    are_shares(shares, blocks, field)
+  claim do_share_out(shares, schema, found, field)
+
+  prove every input: Input {
+    shares.count(share => found.lists_by_code(schema, field, share.band, input))
+      == Int(found.lists(input))
+  } by {
+    if found.changes.find_where(change => change.region.holds(input)) is some(at)
+        and schema.point_of(input) is some(point) {
+      prove blocks[at].holds(point)
+      if shares.find_where(share => is_in_band(point, field, share.band)) is some(own) {
+        prove every position, share in shares {
+          found.lists_by_code(schema, field, share.band, input) == (position == own)
+        }
+
+        counting.just_one(
+          shares,
+          own,
+          share => found.lists_by_code(schema, field, share.band, input),
+        )
+      }
+    }
+  }
+
+  prove every share in shares {
+    every input: Input {
+      if schema.encodes(input, share.example) {
+        found.lists_by_code(schema, field, share.band, input)
+      }
+    }
+  } by {
+    prove every at, change in found.changes {
+      change.region.holds(input) == blocks[at].holds(share.example)
+    }
+  }
+
+  prove every share in shares {
+    every census: Census {
+      if census.is_of(schema) {
+        share.count.value()
+          == census.inputs.count(input => found.lists_by_code(schema, field, share.band, input))
+      }
+    }
+  } by {
+    band_is_counted(found, schema, census, blocks, field, share.band)
+  }
+}
+
+proof fn records_find_their_shares<Outcome: Owned>(
+  share_of_record: [Size?],
+  shares: [Share],
   schema: Schema,
   found: Findings<Outcome>,
   traffic: [Record],
   blocks: [read Block],
   placements: [Placement],
   field: Size,
-  shares: [Share],
 ) {
   require found.is_sound(schema),
     are_blocks_of(blocks, found.changes),
     are_placed(placements, schema, blocks, traffic)
-  require are_shares(shares, blocks, field),
-    are_lines_of(lines, schema, shares),
-    follow_bands(line_of_record, placements, field, shares)
+  require follow_bands(share_of_record, placements, field, shares)
+  claim are_own_shares(share_of_record, shares, schema, found, traffic, field)
+
+  prove every at, record in traffic {
+    every position, share in shares {
+      (share_of_record[at] == position)
+        == found.lists_by_code(schema, field, share.band, record.input)
+    }
+  } by {
+    placement_is_true(placements[at], record.input, schema, found, blocks)
+  }
+}
+
+// Each line is one share.
+proof fn bands_divide<Outcome: Owned>(
+  lines: [Line<Range>],
+  line_of_record: [Size?],
+  schema: Schema,
+  found: Findings<Outcome>,
+  traffic: [Record],
+  field: Size,
+  shares: [Share],
+) {
+  require do_share_out(shares, schema, found, field), are_lines_of(lines, schema, shares)
+  require are_own_shares(line_of_record, shares, schema, found, traffic, field)
   claim do_divide(
     lines,
     line_of_record,
@@ -75,47 +200,7 @@ proof fn bands_divide<Outcome: Owned>(
 
   prove every input: Input {
     lines.count(line => found.lists_by_code(schema, field, line.group, input))
-      == Int(found.lists(input))
-  } by {
-    if found.changes.find_where(change => change.region.holds(input)) is some(at)
-        and schema.point_of(input) is some(point) {
-      prove blocks[at].holds(point)
-      if shares.find_where(share => is_in_band(point, field, share.band)) is some(own) {
-        prove every position, line in lines {
-          found.lists_by_code(schema, field, line.group, input) == (position == own)
-        }
-
-        counting.just_one(lines, own, line => found.lists_by_code(schema, field, line.group, input))
-      }
-    }
-  }
-
-  prove every at, record in traffic {
-    every position, line in lines {
-      (line_of_record[at] == position)
-        == found.lists_by_code(schema, field, line.group, record.input)
-    }
-  } by {
-    placement_is_true(placements[at], record.input, schema, found, blocks)
-  }
-
-  prove every position, line in lines {
-    found.lists_by_code(schema, field, line.group, line.example)
-  } by {
-    prove every at, change in found.changes {
-      change.region.holds(line.example) == blocks[at].holds(shares[position].example)
-    }
-  }
-
-  prove every line in lines {
-    every census: Census {
-      if census.is_of(schema) {
-        line.count.value()
-          == census.inputs.count(input => found.lists_by_code(schema, field, line.group, input))
-      }
-    }
-  } by {
-    band_is_counted(found, schema, census, blocks, field, line.group)
+      == shares.count(share => found.lists_by_code(schema, field, share.band, input))
   }
 }
 

@@ -80,114 +80,19 @@ spec fn follow_shares(
   }
 }
 
-spec fn Findings.lists_in_share(self, axis: Axis, share: Share, input: Input) -> Bool {
-  axis.names.get(share.band.low) is some(category)
-    and @lists_in_category(axis.field.name, category, input)
-}
-
-// What the shares mean for inputs, so that the rest needn't speak of blocks and points.
-spec fn do_share_out<Outcome: Owned>(
+proof fn shares_are_categories<Outcome: Owned>(
   shares: [Share],
-  schema: Schema,
-  found: Findings<Outcome>,
-  axis: Axis,
-) -> Bool {
-  (every input: Input {
-    shares.count(share => found.lists_in_share(axis, share, input)) == Int(found.lists(input))
-  })
-    and (every share in shares {
-      every input: Input {
-        if schema.encodes(input, share.example) { found.lists_in_share(axis, share, input) }
-      }
-    })
-    and every share in shares {
-      every census: Census {
-        if census.is_of(schema) {
-          share.count.value()
-            == census.inputs.count(input => found.lists_in_share(axis, share, input))
-        }
-      }
-    }
-}
-
-proof fn share_is_category<Outcome: Owned>(
-  share: Share,
   schema: Schema,
   found: Findings<Outcome>,
   field: Size,
 ) {
-  require field < schema.axes.size,
-    0 <= share.band.low < schema.axes[field].names.size,
-    share.band.high == share.band.low
-  claim every input: Input {
-    found.lists_in_share(schema.axes[field], share, input)
-      == found.lists_by_code(schema, field, share.band, input)
-  }
-}
-
-proof fn categories_share_out<Outcome: Owned>(
-  shares: [Share],
-  schema: Schema,
-  found: Findings<Outcome>,
-  blocks: [read Block],
-  field: Size,
-) {
-  require found.is_sound(schema),
-    are_blocks_of(blocks, found.changes),
-    are_shares(shares, blocks, field)
   require field < schema.axes.size, are_single(shares, schema.axes[field])
-  claim do_share_out(shares, schema, found, schema.axes[field])
-
-  axis = schema.axes[field]
-  prove every share in shares {
+  claim every share in shares {
+    axis = schema.axes[field]
     every input: Input {
-      found.lists_in_share(axis, share, input)
-        == found.lists_by_code(schema, field, share.band, input)
+      found.lists_by_code(schema, field, share.band, input)
+        == found.lists_in_category(axis.field.name, axis.names[share.band.low], input)
     }
-  } by {
-    share_is_category(share, schema, found, field)
-  }
-
-  prove every input: Input {
-    shares.count(share => found.lists_in_share(axis, share, input)) == Int(found.lists(input))
-  } by {
-    if found.changes.find_where(change => change.region.holds(input)) is some(at)
-        and schema.point_of(input) is some(point) {
-      prove blocks[at].holds(point)
-      if shares.find_where(share => is_in_band(point, field, share.band)) is some(own) {
-        prove every position, share in shares {
-          found.lists_in_share(axis, share, input) == (position == own)
-        }
-
-        counting.just_one(shares, own, share => found.lists_in_share(axis, share, input))
-      }
-    }
-  }
-
-  prove every share in shares {
-    every input: Input {
-      if schema.encodes(input, share.example) { found.lists_in_share(axis, share, input) }
-    }
-  } by {
-    prove every at, change in found.changes {
-      change.region.holds(input) == blocks[at].holds(share.example)
-    }
-  }
-
-  prove every share in shares {
-    every census: Census {
-      if census.is_of(schema) {
-        share.count.value()
-          == census.inputs.count(input => found.lists_in_share(axis, share, input))
-      }
-    }
-  } by {
-    band_is_counted(found, schema, census, blocks, field, share.band)
-    count_same(
-      census.inputs,
-      input => found.lists_in_share(axis, share, input),
-      input => found.lists_by_code(schema, field, share.band, input),
-    )
   }
 }
 
@@ -200,15 +105,17 @@ proof fn shares_have_changes<Outcome: Owned>(
   field: Size,
   axis: Axis,
 ) {
+  require field < schema.axes.size, identical(axis, schema.axes[field])
   require found.is_sound(schema),
     are_single(shares, axis),
-    do_share_out(shares, schema, found, axis)
+    do_share_out(shares, schema, found, field)
   require every share in shares { schema.everything().holds(share.example) }
   require are_blocks_of(blocks, found.changes), are_shares(shares, blocks, field)
   claim every share in shares {
     found.has_category(axis.field.name, axis.names[share.band.low])
   }
 
+  shares_are_categories(shares, schema, found, field)
   if shares.first() is some(first) {
     // The fields all fit in a change's example, so there's room to make another input.
     prove first.is_of(blocks, field)
@@ -230,56 +137,14 @@ proof fn point_has_an_input(schema: Schema, point: Point) {
   claim schema.encodes(input_for(schema, point, schema.axes.size), point)
 }
 
-// Whether `share_of_record` has the position of each listed record's share.
-spec fn are_visits<Outcome: Owned>(
-  share_of_record: [Size?],
-  traffic: [Record],
-  shares: [Share],
-  found: Findings<Outcome>,
-  axis: Axis,
-) -> Bool {
-  share_of_record.size == traffic.size and every at, record in traffic {
-    every position, share in shares {
-      (share_of_record[at] == position) == found.lists_in_share(axis, share, record.input)
-    }
-  }
-}
-
-proof fn visits_are_true<Outcome: Owned>(
-  share_of_record: [Size?],
-  schema: Schema,
-  found: Findings<Outcome>,
-  traffic: [Record],
-  blocks: [read Block],
-  placements: [Placement],
-  field: Size,
-  shares: [Share],
-) {
-  require found.is_sound(schema),
-    are_blocks_of(blocks, found.changes),
-    are_placed(placements, schema, blocks, traffic)
-  require field < schema.axes.size,
-    are_single(shares, schema.axes[field]),
-    follow_bands(share_of_record, placements, field, shares)
-  claim are_visits(share_of_record, traffic, shares, found, schema.axes[field])
-
-  prove every at, record in traffic {
-    every position, share in shares {
-      (share_of_record[at] == position)
-        == found.lists_in_share(schema.axes[field], share, record.input)
-    }
-  } by {
-    placement_is_true(placements[at], record.input, schema, found, blocks)
-  }
-}
-
 proof fn groups_divide<Outcome: Owned>(
   lines: [Line<Text>],
   line_of_record: [Size?],
   schema: Schema,
   found: Findings<Outcome>,
   traffic: [Record],
-  field: Str,
+  field: Size,
+  field_name: Str,
   axis: Axis,
   shares: [Share],
   group_of_share: [Size],
@@ -287,9 +152,11 @@ proof fn groups_divide<Outcome: Owned>(
   line_of_share: [Size],
   share_of_record: [Size?],
 ) {
-  require field == axis.field.name
-  require do_share_out(shares, schema, found, axis),
-    are_visits(share_of_record, traffic, shares, found, axis)
+  require field < schema.axes.size,
+    identical(axis, schema.axes[field]),
+    field_name == axis.field.name
+  require do_share_out(shares, schema, found, field),
+    are_own_shares(share_of_record, shares, schema, found, traffic, field)
   require groups.all_distinct(group => group.name),
     are_sole_groups(group_of_share, shares, axis, groups)
   require are_merged(lines, line_of_share, schema, shares, group_of_share, groups),
@@ -301,21 +168,22 @@ proof fn groups_divide<Outcome: Owned>(
     schema,
     found,
     traffic,
-    (name, input) => found.lists_in_group(field, groups, name, input),
+    (name, input) => found.lists_in_group(field_name, groups, name, input),
   )
-  claim has_each_group(lines, found, field, groups)
+  claim has_each_group(lines, found, field_name, groups)
 
+  shares_are_categories(shares, schema, found, field)
   prove every input: Input {
     if found.lists(input) {
-      any share in shares { found.lists_in_share(axis, share, input) }
+      any share in shares { found.lists_by_code(schema, field, share.band, input) }
     }
   }
 
   prove every at, share in shares {
     every input: Input {
-      if found.lists_in_share(axis, share, input) {
+      if found.lists_by_code(schema, field, share.band, input) {
         every name: Text {
-          found.lists_in_group(field, groups, name, input)
+          found.lists_in_group(field_name, groups, name, input)
             == (name == groups[group_of_share[at]].name)
         }
       }
@@ -324,23 +192,25 @@ proof fn groups_divide<Outcome: Owned>(
 
   prove every at, share in shares {
     every input: Input {
-      if found.lists_in_share(axis, share, input) {
+      if found.lists_by_code(schema, field, share.band, input) {
         every position, line in lines {
-          found.lists_in_group(field, groups, line.group, input) == (position == line_of_share[at])
+          found.lists_in_group(field_name, groups, line.group, input)
+            == (position == line_of_share[at])
         }
       }
     }
   }
 
   prove every input: Input {
-    lines.count(line => found.lists_in_group(field, groups, line.group, input))
+    lines.count(line => found.lists_in_group(field_name, groups, line.group, input))
       == Int(found.lists(input))
   } by {
-    if shares.find_where(share => found.lists_in_share(axis, share, input)) is some(at) {
+    if shares.find_where(share => found.lists_by_code(schema, field, share.band, input))
+        is some(at) {
       counting.just_one(
         lines,
         line_of_share[at],
-        line => found.lists_in_group(field, groups, line.group, input),
+        line => found.lists_in_group(field_name, groups, line.group, input),
       )
     }
   }
@@ -348,23 +218,24 @@ proof fn groups_divide<Outcome: Owned>(
   prove every at, record in traffic {
     every position, line in lines {
       (line_of_record[at] == position)
-        == found.lists_in_group(field, groups, line.group, record.input)
+        == found.lists_in_group(field_name, groups, line.group, record.input)
     }
   }
 
   prove every group_at, group in groups {
     every census: Census {
       if census.is_of(schema) {
-        count_in_group(shares, group_of_share, shares.size, group_at)
-          == census.inputs.count(input => found.lists_in_group(field, groups, group.name, input))
+        count_in_group(shares, group_of_share, shares.size, group_at) == census.inputs.count(
+          input => found.lists_in_group(field_name, groups, group.name, input)
+        )
       }
     }
   } by {
-    group_is_counted(schema, found, census, axis, shares, group_of_share, groups, group_at)
+    group_is_counted(schema, found, census, field, axis, shares, group_of_share, groups, group_at)
   }
 
   prove every line in lines {
-    found.lists_in_group(field, groups, line.group, line.example)
+    found.lists_in_group(field_name, groups, line.group, line.example)
   }
 }
 
@@ -377,13 +248,15 @@ proof fn group_is_counted<Outcome: Owned>(
   schema: Schema,
   found: Findings<Outcome>,
   census: Census,
+  field: Size,
   axis: Axis,
   shares: [Share],
   group_of_share: [Size],
   groups: [CategoryGroup],
   group_at: Int,
 ) {
-  require census.is_of(schema), do_share_out(shares, schema, found, axis)
+  require field < schema.axes.size, identical(axis, schema.axes[field])
+  require census.is_of(schema), do_share_out(shares, schema, found, field)
   require groups.all_distinct(group => group.name),
     are_sole_groups(group_of_share, shares, axis, groups),
     0 <= group_at < groups.size
@@ -392,6 +265,7 @@ proof fn group_is_counted<Outcome: Owned>(
   )
 
   group = groups[group_at]
+  shares_are_categories(shares, schema, found, field)
   group_counts_agree(
     shares,
     group_of_share,
@@ -402,22 +276,26 @@ proof fn group_is_counted<Outcome: Owned>(
   counting.count_both_ways(
     shares,
     census.inputs,
-    (share, input) => group.has_share(axis, share) and found.lists_in_share(axis, share, input),
+    (share, input) => group.has_share(axis, share)
+      and found.lists_by_code(schema, field, share.band, input),
   )
   prove every share in shares {
     census.inputs.count(
-      input => group.has_share(axis, share) and found.lists_in_share(axis, share, input)
+      input => group.has_share(axis, share)
+        and found.lists_by_code(schema, field, share.band, input)
     ) == if group.has_share(axis, share) { share.count.value() } else { 0 }
   } by {
     cases group.has_share(axis, share)
   }
 
   prove every input in census.inputs {
-    shares.count(share => group.has_share(axis, share) and found.lists_in_share(axis, share, input))
-      == Int(found.lists_in_group(axis.field.name, groups, group.name, input))
+    shares.count(
+      share => group.has_share(axis, share)
+        and found.lists_by_code(schema, field, share.band, input)
+    ) == Int(found.lists_in_group(axis.field.name, groups, group.name, input))
   } by {
     prove every share in shares {
-      if found.lists_in_share(axis, share, input) {
+      if found.lists_by_code(schema, field, share.band, input) {
         group.has_share(axis, share)
           == found.lists_in_group(axis.field.name, groups, group.name, input)
       }

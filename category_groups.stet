@@ -27,6 +27,74 @@ fn check_groups(axis: Axis, groups: [CategoryGroup]) fails SummaryError {
   }
 }
 
+// The groups have passed `check_groups`. Only the claims use the field's name.
+fn summarize_by_checked_groups<Outcome: Owned>(
+  schema: Schema,
+  report: Report<Outcome>,
+  traffic: [Record],
+  field: Size,
+  field_name: Str,
+  groups: [CategoryGroup],
+) -> Summary<Text> {
+  proved require field < schema.axes.size and schema.axes[field].field.domain is :categories(_)
+  proved require field_name == schema.axes[field].field.name
+  proved require groups.all_distinct(group => group.name)
+  spec found = report.findings()
+
+  claim if fails error {
+    match error {
+      :category_in_no_group(name) | :category_in_two_groups(name, _, _) => is_gap_or_overlap(
+        error, groups, name,
+      ) and if found.is_sound(schema) { found.has_category(field_name, name) }
+      else => is_true_fault(error, schema, found, traffic)
+    }
+  }
+
+  claim if succeeds {
+    result.is_true(
+      schema,
+      report,
+      traffic,
+      (name, input) => found.lists_in_group(field_name, groups, name, input),
+    )
+  }
+
+  claim if succeeds and found.is_sound(schema) {
+    has_each_group(result.totals().lines, found, field_name, groups)
+  }
+
+  Survey { blocks, placements, weights } = survey_of(schema, report, traffic)
+  axis = schema.axes[field]
+  shares = category_shares(schema, blocks, field)
+  proof if found.is_sound(schema) {
+    shares_divide(shares, schema, found, blocks, field)
+    shares_have_changes(shares, schema, found, blocks, field, axis)
+  }
+
+  group_of_share = find_groups(shares, axis, groups)
+  (lines, line_of_share) = merge(schema, shares, group_of_share, groups)
+  share_of_record = find_shares(placements, field, shares)
+  draft = Draft { lines, line_of_record: lines_by_share(share_of_record, line_of_share) }
+  proof if found.is_sound(schema) {
+    records_find_their_shares(
+      share_of_record, shares, schema, found, traffic, blocks, placements, field,
+    )
+    groups_divide(
+      draft, schema, found, traffic, field, field_name, axis, shares, group_of_share, groups,
+      line_of_share, share_of_record,
+    )
+    finishes_true(
+      draft,
+      schema,
+      found,
+      traffic,
+      (name, input) => found.lists_in_group(field_name, groups, name, input),
+    )
+  }
+
+  finish(draft, report, traffic, weights)
+}
+
 // A share for each of the field's categories that the blocks have.
 fn category_shares(schema: Schema, blocks: [read Block], field: Size) -> List<Share> {
   proved require field < schema.axes.size and schema.axes[field].field.domain is :categories(_)

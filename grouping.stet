@@ -41,25 +41,13 @@ fn summarize_by_key<Outcome: Owned, Group: Owned, K: Key + Copy + Owned>(
     }
   }
 
-  blocks = checked_blocks(schema, report.found().changes)
-  placements = place(schema, blocks, traffic)
-  var (lines, line_of_change) = gather(report.found().changes, group_of, key_of)
-  line_of_record = lines_by_region(placements, line_of_change)
-  spec unweighed = lines
-  weigh(edit lines, traffic, line_of_record)
-  spec weighed = lines
-  summary = summary_of(report, lines, weights_of(traffic, placements))
+  Survey { blocks, placements, weights } = survey_of(schema, report, traffic)
+  (lines, line_of_change) = gather(report.found().changes, group_of, key_of)
+  draft = Draft { lines, line_of_record: lines_by_region(placements, line_of_change) }
   proof if found.is_sound(schema) {
-    keys_divide(
-      unweighed, line_of_record, schema, found, traffic, blocks, placements, line_of_change,
-      group_of, key_of,
-    )
-    weights_are_true(summary.totals().traffic, schema, found, traffic, blocks, placements)
-    totals_are_true(
-      summary.totals(),
-      weighed,
-      unweighed,
-      line_of_record,
+    keys_divide(draft, schema, found, traffic, blocks, placements, line_of_change, group_of, key_of)
+    finishes_true(
+      draft,
       schema,
       found,
       traffic,
@@ -67,7 +55,7 @@ fn summarize_by_key<Outcome: Owned, Group: Owned, K: Key + Copy + Owned>(
     )
   }
 
-  summary
+  finish(draft, report, traffic, weights)
 }
 
 fn summarize_by_field<Outcome: Owned>(
@@ -100,30 +88,23 @@ fn summarize_by_field<Outcome: Owned>(
     }
   }
 
-  blocks = checked_blocks(schema, report.found().changes)
-  placements = place(schema, blocks, traffic)
+  Survey { blocks, placements, weights } = survey_of(schema, report, traffic)
   shares = shares_of(blocks, field, bands)
   prove are_shares(shares, blocks, field)
-  var lines = lines_of(schema, shares)
-  line_of_record = find_shares(placements, field, shares)
-  spec unweighed = lines
-  weigh(edit lines, traffic, line_of_record)
-  spec weighed = lines
-  summary = summary_of(report, lines, weights_of(traffic, placements))
+  draft = Draft {
+    lines: lines_of(schema, shares),
+    line_of_record: find_shares(placements, field, shares),
+  }
+
   proof if found.is_sound(schema) {
-    examples_are_lowest(unweighed, schema, found, blocks, field, shares)
-    prove every line in weighed { found.has_lowest(schema, field, line.group, line.example) }
+    examples_are_lowest(draft.lines, schema, found, blocks, field, shares)
     shares_divide(shares, schema, found, blocks, field)
     records_find_their_shares(
-      line_of_record, shares, schema, found, traffic, blocks, placements, field,
+      draft.line_of_record, shares, schema, found, traffic, blocks, placements, field,
     )
-    bands_divide(unweighed, line_of_record, schema, found, traffic, field, shares)
-    weights_are_true(summary.totals().traffic, schema, found, traffic, blocks, placements)
-    totals_are_true(
-      summary.totals(),
-      weighed,
-      unweighed,
-      line_of_record,
+    bands_divide(draft, schema, found, traffic, field, shares)
+    finishes_true(
+      draft,
       schema,
       found,
       traffic,
@@ -131,7 +112,7 @@ fn summarize_by_field<Outcome: Owned>(
     )
   }
 
-  summary
+  finish(draft, report, traffic, weights)
 }
 
 fn bands_from(whole: Range, starts: [Int]) -> List<Range> fails SummaryError {
@@ -213,31 +194,6 @@ fn with_names(totals: Totals<Range>, names: [Text]) -> Totals<Text> {
   Totals { lines, count: totals.count, traffic: totals.traffic }
 }
 
-fn Report.found(self) -> read Findings<Outcome> {
-  match self {
-    :complete(found) | :incomplete(found) => found
-  }
-}
-
-fn checked_blocks<Outcome: Owned>(schema: Schema, changes: [Change<Outcome>]) -> List<read Block>
-    fails SummaryError {
-  claim if fails error {
-    error is :foreign_region(at) and at < changes.size and not changes[at].region.is_of(schema)
-  }
-
-  claim if succeeds {
-    are_blocks_of(result, changes) and every block in result { fits(block, schema) }
-  }
-
-  var blocks = List<read Block>()
-  for at, change in changes {
-    if not change.region.suits(schema) { fail :foreign_region(at) }
-    blocks.push(change.region.block)
-  }
-
-  blocks
-}
-
 // Makes a line for each different key. Returns those, and the position of each change's line.
 fn gather<Outcome: Owned, Group: Owned, K: Key + Copy + Owned>(
   changes: [Change<Outcome>],
@@ -263,19 +219,4 @@ fn gather<Outcome: Owned, Group: Owned, K: Key + Copy + Owned>(
   }
 
   (lines, line_of_change)
-}
-
-fn summary_of<Outcome: Owned, Group: Owned>(
-  report: Report<Outcome>,
-  take lines: List<Line<Group>>,
-  take traffic: Weights,
-) -> Summary<Group> {
-  claim (result is :complete(_)) == (report is :complete(_))
-  claim is_permutation(result.totals().lines, old lines)
-    and are_heaviest_first(result.totals().lines)
-  claim result.totals().count == report.findings().count and result.totals().traffic == old traffic
-
-  lines.sort_with((a, b) => (a.weight.compare(b.weight), a.count.compare(b.count)) > (0, 0))
-  totals = Totals { lines, count: report.found().count, traffic }
-  if report is :complete(_) { :complete(totals) } else { :incomplete(totals) }
 }

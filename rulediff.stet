@@ -16,7 +16,7 @@ pub module
 must not panic
 must terminate
 
-part schema, conditions, region, report, summary, grouping, category_groups, traffic
+part schema, conditions, region, report, summary, draft, grouping, category_groups, traffic
 part meaning, census, totals, proofs/weighing, proofs/by_key, proofs/by_field, proofs/by_groups
 
 import big { Nat }

@@ -253,47 +253,8 @@ pub fn summarize_by_groups<Outcome: Owned>(
   }
 
   at = schema.find_category_field(field)
-  axis = schema.axes[at]
-  check_groups(axis, groups)
-  blocks = checked_blocks(schema, report.found().changes)
-  placements = place(schema, blocks, traffic)
-  shares = category_shares(schema, blocks, at)
-  proof if found.is_sound(schema) {
-    shares_divide(shares, schema, found, blocks, at)
-    shares_have_changes(shares, schema, found, blocks, at, axis)
-  }
-
-  group_of_share = find_groups(shares, axis, groups)
-  var (lines, line_of_share) = merge(schema, shares, group_of_share, groups)
-  share_of_record = find_shares(placements, at, shares)
-  line_of_record = lines_by_share(share_of_record, line_of_share)
-  spec unweighed = lines
-  weigh(edit lines, traffic, line_of_record)
-  spec weighed = lines
-  summary = summary_of(report, lines, weights_of(traffic, placements))
-  proof if found.is_sound(schema) {
-    records_find_their_shares(
-      share_of_record, shares, schema, found, traffic, blocks, placements, at,
-    )
-    groups_divide(
-      unweighed, line_of_record, schema, found, traffic, at, field, axis, shares, group_of_share,
-      groups, line_of_share, share_of_record,
-    )
-    weights_are_true(summary.totals().traffic, schema, found, traffic, blocks, placements)
-    totals_are_true(
-      summary.totals(),
-      weighed,
-      unweighed,
-      line_of_record,
-      schema,
-      found,
-      traffic,
-      (name, input) => found.lists_in_group(field, groups, name, input),
-    )
-    keeps_each_group(summary.totals().lines, weighed, unweighed, found, field, groups)
-  }
-
-  summary
+  check_groups(schema.axes[at], groups)
+  summarize_by_checked_groups(schema, report, traffic, at, field, groups)
 }
 
 // Has a line for each band of an integer field. The starts have to rise. The first band begins at

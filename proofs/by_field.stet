@@ -179,19 +179,16 @@ proof fn records_find_their_shares<Outcome: Owned>(
 
 // Each line is one share.
 proof fn bands_divide<Outcome: Owned>(
-  lines: [Line<Range>],
-  line_of_record: [Size?],
+  draft: Draft<Range>,
   schema: Schema,
   found: Findings<Outcome>,
   traffic: [Record],
   field: Size,
   shares: [Share],
 ) {
-  require do_share_out(shares, schema, found, field), are_lines_of(lines, schema, shares)
-  require are_own_shares(line_of_record, shares, schema, found, traffic, field)
-  claim do_divide(
-    lines,
-    line_of_record,
+  require do_share_out(shares, schema, found, field), are_lines_of(draft.lines, schema, shares)
+  require are_own_shares(draft.line_of_record, shares, schema, found, traffic, field)
+  claim draft.divides(
     schema,
     found,
     traffic,
@@ -199,7 +196,7 @@ proof fn bands_divide<Outcome: Owned>(
   )
 
   prove every input: Input {
-    lines.count(line => found.lists_by_code(schema, field, line.group, input))
+    draft.lines.count(line => found.lists_by_code(schema, field, line.group, input))
       == shares.count(share => found.lists_by_code(schema, field, share.band, input))
   }
 }

@@ -138,8 +138,7 @@ proof fn point_has_an_input(schema: Schema, point: Point) {
 }
 
 proof fn groups_divide<Outcome: Owned>(
-  lines: [Line<Text>],
-  line_of_record: [Size?],
+  draft: Draft<Text>,
   schema: Schema,
   found: Findings<Outcome>,
   traffic: [Record],
@@ -159,19 +158,18 @@ proof fn groups_divide<Outcome: Owned>(
     are_own_shares(share_of_record, shares, schema, found, traffic, field)
   require groups.all_distinct(group => group.name),
     are_sole_groups(group_of_share, shares, axis, groups)
-  require are_merged(lines, line_of_share, schema, shares, group_of_share, groups),
-    follow_shares(line_of_record, share_of_record, line_of_share)
+  require are_merged(draft.lines, line_of_share, schema, shares, group_of_share, groups),
+    follow_shares(draft.line_of_record, share_of_record, line_of_share)
 
-  claim do_divide(
-    lines,
-    line_of_record,
+  claim draft.divides(
     schema,
     found,
     traffic,
     (name, input) => found.lists_in_group(field_name, groups, name, input),
   )
-  claim has_each_group(lines, found, field_name, groups)
+  claim has_each_group(draft.lines, found, field_name, groups)
 
+  Draft { lines, line_of_record } = draft
   shares_are_categories(shares, schema, found, field)
   prove every input: Input {
     if found.lists(input) {
@@ -320,19 +318,4 @@ proof fn group_counts_agree(
   if done > 0 {
     group_counts_agree(shares, group_of_share, done - 1, group_at, is_in_group)
   }
-}
-
-// Weighing and sorting lose no group's line.
-proof fn keeps_each_group<Outcome: Owned>(
-  sorted: [Line<Text>],
-  lines: [Line<Text>],
-  unweighed: [Line<Text>],
-  found: Findings<Outcome>,
-  field: Str,
-  groups: [CategoryGroup],
-) {
-  require has_each_group(unweighed, found, field, groups), is_permutation(sorted, lines)
-  require lines.size == unweighed.size,
-    every at, line in unweighed { lines[at].group == line.group }
-  claim has_each_group(sorted, found, field, groups)
 }

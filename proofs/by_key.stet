@@ -54,8 +54,7 @@ spec fn follow_regions(
 }
 
 proof fn keys_divide<Outcome: Owned, Group: Owned, K: Key + Owned>(
-  lines: [Line<Group>],
-  line_of_record: [Size?],
+  draft: Draft<Group>,
   schema: Schema,
   found: Findings<Outcome>,
   traffic: [Record],
@@ -68,17 +67,16 @@ proof fn keys_divide<Outcome: Owned, Group: Owned, K: Key + Owned>(
   require found.is_sound(schema),
     are_blocks_of(blocks, found.changes),
     are_placed(placements, schema, blocks, traffic)
-  require are_gathered(lines, line_of_change, found.changes, group_of, key_of),
-    follow_regions(line_of_record, placements, line_of_change)
-  claim do_divide(
-    lines,
-    line_of_record,
+  require are_gathered(draft.lines, line_of_change, found.changes, group_of, key_of),
+    follow_regions(draft.line_of_record, placements, line_of_change)
+  claim draft.divides(
     schema,
     found,
     traffic,
     (group, input) => found.lists_by_key(group, input, group_of, key_of),
   )
 
+  Draft { lines, line_of_record } = draft
   prove every input: Input {
     lines.count(line => found.lists_by_key(line.group, input, group_of, key_of))
       == Int(found.lists(input))

@@ -139,26 +139,43 @@ proof fn weights_are_true<Outcome: Owned>(
   )
 }
 
-// Whether the lines divide up the listed inputs, and `line_of_record` sends each record to its own
-// line.
-spec fn do_divide<Outcome: Owned, Group: Owned>(
-  lines: [Line<Group>],
-  line_of_record: [Size?],
+// Whether the lines divide up the listed inputs, and each record is sent to its own line.
+spec fn Draft.divides<Group: Owned, Outcome: Owned>(
+  self,
   schema: Schema,
   found: Findings<Outcome>,
   traffic: [Record],
   belongs: fn(Group, Input) -> Bool,
 ) -> Bool {
   (every input: Input {
-    lines.count(line => belongs(line.group, input)) == Int(found.lists(input))
+    @lines.count(line => belongs(line.group, input)) == Int(found.lists(input))
   })
-    and (every line in lines { line.is_counted(schema, belongs) })
-    and line_of_record.size == traffic.size
+    and (every line in @lines { line.is_counted(schema, belongs) })
+    and @line_of_record.size == traffic.size
     and every at, record in traffic {
-      every position, line in lines {
-        (line_of_record[at] == position) == belongs(line.group, record.input)
+      every position, line in @lines {
+        (@line_of_record[at] == position) == belongs(line.group, record.input)
       }
     }
+}
+
+// Whether the lines are the draft's, once they're weighed, in any order.
+spec fn Totals.are_made_from(self, draft: Draft<Group>, traffic: [Record]) -> Bool {
+  opaque
+
+  any weighed: List<Line<Group>> {
+    are_weighed(weighed, draft.lines, traffic, draft.line_of_record)
+      and is_permutation(@lines, weighed)
+  }
+}
+
+// Whether each line has the group and the example of one of the others.
+spec fn are_among<Group: Owned>(lines: [Line<Group>], others: [Line<Group>]) -> Bool {
+  every line in lines {
+    any other in others {
+      identical(line.group, other.group) and identical(line.example, other.example)
+    }
+  }
 }
 
 spec fn are_weighed<Group: Owned>(
@@ -175,39 +192,64 @@ spec fn are_weighed<Group: Owned>(
   }
 }
 
-// Sorting keeps what's true of the lines, and they add up because each listed input is in just one.
-proof fn totals_are_true<Outcome: Owned, Group: Owned>(
-  totals: Totals<Group>,
-  lines: [Line<Group>],
-  unweighed: [Line<Group>],
-  line_of_record: [Size?],
+// Whatever `finish` makes of a draft that divides up the listed inputs is true.
+proof fn finishes_true<Outcome: Owned, Group: Owned>(
+  draft: Draft<Group>,
   schema: Schema,
   found: Findings<Outcome>,
   traffic: [Record],
   belongs: fn(Group, Input) -> Bool,
 ) {
-  require found.is_sound(schema),
-    do_divide(unweighed, line_of_record, schema, found, traffic, belongs)
-  require are_weighed(lines, unweighed, traffic, line_of_record),
+  require found.is_sound(schema), draft.divides(schema, found, traffic, belongs)
+  claim every totals: Totals<Group> {
+    if totals.are_made_from(draft, traffic)
+        and totals.count == found.count
+        and totals.traffic.are_true(schema, found, traffic) {
+      totals.are_true(schema, found, traffic, belongs)
+    }
+  } by {
+    prove every weighed: List<Line<Group>> {
+      if are_weighed(weighed, draft.lines, traffic, draft.line_of_record)
+          and is_permutation(totals.lines, weighed) {
+        totals.are_true(schema, found, traffic, belongs)
+      }
+    } by {
+      totals_are_true(totals, weighed, draft, schema, found, traffic, belongs)
+    }
+  }
+}
+
+// Sorting keeps what's true of the lines, and they add up because each listed input is in just one.
+proof fn totals_are_true<Outcome: Owned, Group: Owned>(
+  totals: Totals<Group>,
+  lines: [Line<Group>],
+  draft: Draft<Group>,
+  schema: Schema,
+  found: Findings<Outcome>,
+  traffic: [Record],
+  belongs: fn(Group, Input) -> Bool,
+) {
+  require found.is_sound(schema), draft.divides(schema, found, traffic, belongs)
+  require are_weighed(lines, draft.lines, traffic, draft.line_of_record),
     is_permutation(totals.lines, lines)
   require totals.count == found.count, totals.traffic.are_true(schema, found, traffic)
   claim totals.are_true(schema, found, traffic, belongs)
 
   prove every at, line in lines { line.is_counted(schema, belongs) } by {
-    prove unweighed[at].is_counted(schema, belongs)
+    prove draft.lines[at].is_counted(schema, belongs)
   }
 
   prove every input: Input {
     lines.count(line => belongs(line.group, input)) == Int(found.lists(input))
   } by {
     prove lines.count(line => belongs(line.group, input))
-      == unweighed.count(line => belongs(line.group, input))
+      == draft.lines.count(line => belongs(line.group, input))
   }
 
   prove every position, line in lines { line.is_weighed(traffic, belongs) } by {
     marks_agree(
       traffic,
-      line_of_record,
+      draft.line_of_record,
       traffic.size,
       each => each == position,
       input => belongs(line.group, input),

@@ -11,15 +11,12 @@
 import ./block { Block, Point, weight_of }
 import ./budget { Budget, has_run_out }
 import ./halving { halving_cut }
-import ./int_set { IntSet, Range, covered }
+import ./holes { Hole, are_holes_in, costly_field, cut_out, few_ranges, is_in_hole }
+import ./int_set { IntSet }
 
 // What it costs to make a new block, for each of its ranges. This is well above the time that it
 // takes, so that the budget also limits the memory that the pieces hold.
 pub const steps_to_store = 200
-
-// A cut that would grow a side past this many ranges waits for the end of the pass. Each look costs
-// a step for every range, so a long list of blockers would otherwise take the square of its length.
-const few_ranges = 32
 
 pub spec fn is_blocked(blockers: [read Block], point: [Int]) -> Bool {
   any blocker in blockers { blocker.holds(point) }
@@ -107,16 +104,12 @@ spec fn Part.holds(self, point: [Int]) -> Bool {
   @block.holds(point) and not is_blocked(@blockers, point)
 }
 
-// Values that have yet to be dropped from a block, by their field.
-type Holes = Map<Size, List<Range>>
-
-spec fn is_in_hole(holes: Holes, point: [Int]) -> Bool {
-  any field, value in point { holes.get(field) is some(ranges) and covered(ranges, value) }
-}
-
 type NextStep = nothing_left | look_again | split(Size, IntSet)
 
-// Goes once through the blockers, and is rid of all those that don't call for a split.
+// Sifts the blockers once, and says what to do with the part next. If sifting takes nothing from
+// the block, the part is split where that halves its blockers, or else along the one that covers
+// most. If it leaves holes, the part may be halved too, with their blockers put back for a later
+// pass.
 fn Part.trim(edit self, edit budget: Budget) -> NextStep {
   require not @blockers.is_empty()
 
@@ -137,40 +130,80 @@ fn Part.trim(edit self, edit budget: Budget) -> NextStep {
     }
   }
 
-  var kept = List<read Block>(), has_shrunk = false, weight = @block.weight()
+  match @sift(edit budget) {
+    :covered => :nothing_left
+    :reduced(holes) => {
+      if costly_field(holes, @blockers.size) is some(along)
+          and halving_cut(@block, @blockers, edit budget, along) is some((field, values)) {
+        for hole in holes { @blockers.push(hole.blocker) }
+        return :split(field, values)
+      }
+
+      cut_out(edit @block, holes)
+      :look_again
+    }
+    :stuck(blocker_field, blocker_values) => {
+      (field, values) = halving_cut(@block, @blockers, edit budget)
+        else return :split(blocker_field, blocker_values)
+      :split(field, values)
+    }
+  }
+}
+
+// What a pass through the blockers did. After `reduced`, those that it kept may no longer touch the
+// block, so a split along one could be wasted. After `stuck` they all do, and it has a field and
+// the values there of the one that covers the largest share.
+type Sifting = covered | reduced(List<Hole>) | stuck(Size, read IntSet)
+
+// Keeps just the blockers that call for a split. Each of the others is dropped, cut out of the
+// block or returned as a hole.
+fn Part.sift(edit self, edit budget: Budget) -> Sifting {
+  require not @blockers.is_empty()
+  claim before contact(_, _) { Budget.spend.calls.size == looks_taken() + 1 }
+  claim looks_taken() <= old budget.steps_left - budget.steps_left
+  claim fails == has_run_out()
+  claim if succeeds { budget.steps_left < old budget.steps_left }
+  claim if succeeds {
+    match result {
+      :covered => every point: Point { not (old self).holds(point) }
+      :reduced(holes) => @blockers.size < old @blockers.size
+        and are_holes_in(holes, @block)
+        and every point: Point {
+          (old self).holds(point) == (@holds(point) and not is_in_hole(holes, point))
+        }
+      :stuck(field, values) => field < @block.sides.size
+        and @block.sides[field].straddles(values)
+        and every point: Point { (old self).holds(point) == @holds(point) }
+    }
+  }
+
+  var kept = List<read Block>(), holes = List<Hole>(), has_shrunk = false, weight = @block.weight()
   var best: (Size, read IntSet)? = none, best_share = 0.0
-  var holes = Holes(), hole_makers = List<read Block>()
   for at, blocker in @blockers {
     invariant looks_taken() <= old budget.steps_left - budget.steps_left
     invariant weight == weight_of(@block.sides) and 0 <= weight <= 1 << 112
-    invariant if best is some((field, _)) { field < @block.sides.size }
     invariant if not has_shrunk and best is some((field, values)) {
-      @block.sides[field].straddles(values)
+      field < @block.sides.size and @block.sides[field].straddles(values)
     }
 
-    invariant every field, _ in holes { has_shrunk and field < @block.sides.size }
+    invariant are_holes_in(holes, @block) and (has_shrunk or holes.is_empty())
     invariant kept.size + Int(has_shrunk) <= at and (best is not none or kept.is_empty())
     invariant every point: Point {
       (@block.holds(point) and not is_in_hole(holes, point) and not is_blocked(kept, point))
         == ((old @block).holds(point) and not is_blocked(@blockers[..at], point))
     }
 
-    invariant every point: Point {
-      if @block.holds(point) { is_in_hole(holes, point) == is_blocked(hole_makers, point) }
-    }
-
     budget.spend(1 + weight + blocker.weight())
     match contact(@block, blocker) {
       :apart => {}
-      :covered => return :nothing_left
+      :covered => return :covered
       :sticks_out(field, 1) => {
         rest = @block.sides[field].difference(blocker.sides[field])
         if rest.ranges.size <= max(@block.sides[field].ranges.size, few_ranges) {
           @block.sides[field] = rest
           weight = @block.weight()
         } else {
-          holes.get_or_insert(field, []).extend(blocker.sides[field].ranges)
-          hole_makers.push(blocker)
+          holes.push(Hole { blocker, field })
         }
 
         has_shrunk = true
@@ -186,52 +219,11 @@ fn Part.trim(edit self, edit budget: Budget) -> NextStep {
     }
   }
 
-  // Halving the field that has the holes shares them out, so they can wait for the smaller parts.
-  if holes.size == 1
-      and are_costly(holes, kept.size)
-      and halving_cut(@block, kept, edit budget, along: holes.keys()[0]) is some((field, values)) {
-    @blockers = kept + hole_makers
-    return :split(field, values)
-  }
-
   @blockers = kept
-  cut_out(edit @block, holes)
-
-  // A blocker that was kept may not touch the smaller block, and a split along it would be wasted.
-  if has_shrunk { return :look_again }
-  if halving_cut(@block, @blockers, edit budget) is some((field, values)) {
-    return :split(field, values)
-  }
-
-  (field, values) = best else return :look_again
-  :split(field, values)
-}
-
-// Whether cutting out the holes would leave so many ranges that looking at the remaining blockers
-// would cost more than looking at those that made the holes too.
-fn are_costly(holes: Holes, blockers: Size) -> Bool {
-  holes.any((_, ranges) => {
-    i128(blockers) * IntSet.of(ranges).ranges.size > few_ranges * (i128(blockers) + ranges.size)
-  })
-}
-
-fn cut_out(edit block: Block, holes: Holes) {
-  proved require every field, _ in holes { field < block.sides.size }
-  claim block.sides.size == old block.sides.size
-  claim if holes.is_empty() { block == old block }
-  claim every point: Point {
-    block.holds(point) == ((old block).holds(point) and not is_in_hole(holes, point))
-  }
-
-  for field, ranges in holes {
-    invariant every point: Point {
-      block.holds(point)
-        == ((old block).holds(point) and not any at, value in point {
-          not _rest.has(at) and holes.get(at) is some(done) and covered(done, value)
-        })
-    }
-
-    block.exclude(field, IntSet.of(ranges))
+  if not has_shrunk and best is some((field, values)) {
+    :stuck(field, values)
+  } else {
+    :reduced(holes)
   }
 }
 

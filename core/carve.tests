@@ -1,6 +1,7 @@
 import random
 import ./budget { OutOfBudget }
 import ./helpers { Shape, all_points, block_of, shape_has }
+import ./int_set { Range }
 
 // Returns the pieces, and whether the budget was enough.
 fn carved(shape: Shape, blockers: [Shape], steps: Size) -> (List<Block>, Bool) {

@@ -57,74 +57,76 @@ pub fn Rivals.new(take covers_of_new: List<Size>) -> Rivals {
   Rivals { old_row: 0, covers_of_new, skip }
 }
 
-// Notes that old row i covers new row j, which is then no rival of the old rows below.
-pub fn Rivals.note_cover(edit self, i: Size, j: Size) {
-  proved require i < @old_row and j < @covers_of_new.size
+// Notes that the current old row covers new row j, which is then no rival of the old rows below.
+pub fn Rivals.note_cover(edit self, j: Size) {
+  proved require j < @covers_of_new.size and @covers_of_new[j] >= @old_row
   claim @old_row == old @old_row and @covers_of_new.size == old @covers_of_new.size
   claim every at, cover in @covers_of_new {
-    cover == if at == j { i } else { (old @covers_of_new)[at] }
+    cover == if at == j { @old_row } else { (old @covers_of_new)[at] }
   }
 
-  @covers_of_new[j] = i
+  @covers_of_new[j] = @old_row
 }
 
-// Lists the new rows that can win along with the current old row, and moves on to the next old row.
-// The list stops at the old row's twin, or at a cover above that. Given the new rows that are
-// `near` the old one, this only looks at those.
-//
-// Only the rows that it lists are tested with `is_cover`, so paying for their pairs pays for that.
-pub fn Rivals.next_row(
-  edit self,
-  twin: Size,
-  near: List<Size>?,
-  is_cover: pure fn(Size) -> Bool,
-) -> List<Size> {
+pub fn Rivals.next_row(edit self) {
   require @old_row < Size.max_items()
-  proved require if near is some(rows) { is_rising(rows) and are_below(rows, @covers_of_new.size) }
-
   claim @old_row == old @old_row + 1 and @covers_of_new == old @covers_of_new
-  claim result.all(j => j < @covers_of_new.size)
-  claim is_rising(result)
-  claim every j, its_cover in @covers_of_new {
-    if j <= twin and its_cover >= old @old_row and (near?.has(j) else true) {
-      result.has(j) or (result.last() is some(last) and last < j and is_cover(last))
-    }
-  }
-
-  var rivals = List<Size>()
-  if near is some(rows) {
-    for done, j in rows {
-      invariant every each in rows[..done] {
-        each > twin or @covers_of_new[each] < @old_row or rivals.has(each)
-      }
-
-      if j > twin or @covers_of_new[j] < @old_row { continue }
-      rivals.push(j)
-      if is_cover(j) { break }
-    }
-
-    @old_row += 1
-    return rivals
-  }
-
-  var at = 0
-  while at < @covers_of_new.size {
-    // Each new row so far is either listed or ruled out by its cover.
-    invariant every j in 0..at { @covers_of_new[j] < @old_row or rivals.has(j) }
-    invariant is_rising(rivals) and are_below(rivals, at)
-
-    var candidate = at + @skip[at]
-    while candidate < @covers_of_new.size and @covers_of_new[candidate] < @old_row {
-      candidate += 1 + @skip[candidate + 1]
-    }
-
-    @skip[at] = candidate - at
-    if candidate >= @covers_of_new.size or candidate > twin { break }
-    rivals.push(candidate)
-    if is_cover(candidate) { break }
-    at = candidate + 1
-  }
 
   @old_row += 1
-  rivals
+}
+
+// Whether new row j can win along with the current old row, as far as its own cover and the index
+// can tell. `near` has the new rows that may meet the old one, if the index knows them.
+pub spec fn Rivals.has(self, j: Size, near: List<Size>?) -> Bool {
+  j < @covers_of_new.size and @covers_of_new[j] >= @old_row and (near?.has(j) else true)
+}
+
+// The current old row's first rival among the new rows from `start` down to its `cover`.
+pub fn Rivals.first_from(edit self, start: Size, cover: Size, near: List<Size>?) -> Size? {
+  proved require start <= @covers_of_new.size
+  proved require if near is some(rows) { is_rising(rows) and are_below(rows, @covers_of_new.size) }
+
+  claim @old_row == old @old_row and @covers_of_new == old @covers_of_new
+  claim if result is some(first) { start <= first <= cover and @has(first, near) }
+  claim every j: Size {
+    if start <= j <= cover and @has(j, near) { result is some(first) and first <= j }
+  }
+
+  if start > cover { return none }
+  first = try (if near is some(rows) { @first_among(rows, start) } else { @skip_from(start) })
+  if first <= cover { first } else { none }
+}
+
+// The first of these rows, from `start` on, that hasn't been passed.
+fn Rivals.first_among(self, rows: [Size], start: Size) -> Size? {
+  proved require is_rising(rows) and are_below(rows, @covers_of_new.size)
+  claim if result is some(first) {
+    start <= first and rows.has(first) and @covers_of_new[first] >= @old_row
+  }
+
+  claim every j in rows {
+    if start <= j and @covers_of_new[j] >= @old_row { result is some(first) and first <= j }
+  }
+
+  rest = rows[rows.partition_point(j => j < start)..]
+  rest.first_where(j => @covers_of_new[j] >= @old_row)
+}
+
+// The same among all the new rows. It remembers how many it skipped.
+fn Rivals.skip_from(edit self, start: Size) -> Size? {
+  proved require start <= @covers_of_new.size
+  claim @old_row == old @old_row and @covers_of_new == old @covers_of_new
+  claim if result is some(first) {
+    start <= first < @covers_of_new.size and @covers_of_new[first] >= @old_row
+  }
+
+  claim every j in start..(result else @covers_of_new.size) { @covers_of_new[j] < @old_row }
+
+  var first = start + @skip[start]
+  while first < @covers_of_new.size and @covers_of_new[first] < @old_row {
+    first += 1 + @skip[first + 1]
+  }
+
+  @skip[start] = first - start
+  if first < @covers_of_new.size { first } else { none }
 }

@@ -96,31 +96,36 @@ pub fn search<Outcome: Owned + Equal>(
       )
     }
 
-    block = old_rows[i].block
-    columns = rivals.next_row(
-      twin,
-      index.new_rows_near(i),
-      j => new_rows.get(j) is some(row) and block.is_within(row.block),
-    )
+    near = index.new_rows_near(i)
     prove every point: Point {
       if winner(old_rows, point) == i and winner(new_rows, point) is some(j) {
-        j <= twin and i <= rivals.covers_of_new[j] and columns.has(j)
+        j <= twin and (near?.has(j) else true)
       }
     }
 
-    for done, j in columns {
-      invariant rivals.old_row == i + 1 and are_covers(rivals.covers_of_new, new_rows, old_rows)
+    // With a `while`, an importer would be warned that this may not end. No new row comes up twice.
+    var start: Size = 0, cover = twin
+    for tried in 0..new_rows.size {
+      invariant tried <= start <= new_rows.size
+      invariant every point: Point {
+        if winner(old_rows, point) == i and winner(new_rows, point) is some(won) {
+          won <= cover and rivals.has(won, near)
+        }
+      }
+
+      invariant rivals.old_row == i and are_covers(rivals.covers_of_new, new_rows, old_rows)
       invariant is_index_of(index, old_rows, new_rows, ignored)
       invariant pairs_tried() <= steps - budget.steps_left
       invariant looks_taken() + room_for(pieces) <= steps - budget.steps_left
       invariant every point: Point {
         times_found(pieces, point) == Int(
           is_wanted(old_rows, new_rows, ignored, point)
-            and is_done(old_rows, new_rows, i, columns[..done], point)
+            and is_done(old_rows, new_rows, i, start, point)
         )
       }
 
-      scanned = search_pair(
+      j = rivals.first_from(start, cover, near) else break
+      work = search_pair(
         old_rows,
         new_rows,
         ignored,
@@ -133,31 +138,52 @@ pub fn search<Outcome: Owned + Equal>(
         return Found { pieces, is_complete: false }
       }
 
-      index.note_scanned(scanned)
+      index.note_scanned(work.blocks_scanned())
 
-      // Looking for a cover would slow down the many pairs that have nothing to carve.
-      if scanned > 1 and new_rows[j].block.is_within(block) { rivals.note_cover(i, j) }
+      // The pair has paid for its two blocks, which pays for testing them here too.
+      (old_block, new_block) = (old_rows[i].block, new_rows[j].block)
+      if old_block.is_within(new_block) { cover = j }
+      if work.is_worth_avoiding() and new_block.is_within(old_block) { rivals.note_cover(j) }
+      start = j + 1
     }
+
+    rivals.next_row()
   }
 
   Found { pieces, is_complete: true }
 }
 
-// Whether the point's old winner is above row i, or is row i with a new winner in `columns`.
+// Whether the point's old winner is above row i, or is row i with a new winner above row j.
 spec fn is_done<Outcome: Owned>(
   old_rows: [Row<Outcome>],
   new_rows: [Row<Outcome>],
   i: Int,
-  columns: [Size],
+  j: Int,
   point: [Int],
 ) -> Bool {
   old_row = winner(old_rows, point) else return false
   new_row = winner(new_rows, point) else return false
-  old_row < i or (old_row == i and any j in columns { j == new_row })
+  old_row < i or (old_row == i and new_row < j)
 }
 
-// Adds the pieces in which old row i and new row j both win, if their outcomes differ. Returns how
-// many blocks it went through, which is just the new row's if there was nothing to carve.
+// What a pair of rows took. `carved` has how many blocks were scanned for blockers, which may be 0.
+type PairWork = nothing_to_carve | carved(Size)
+
+// A pair with nothing to carve has still gone through its new row's block.
+fn PairWork.blocks_scanned(self) -> Size {
+  if self is :carved(scanned) { scanned } else { 1 }
+}
+
+// Testing whether the old row covers the new one can save later pairs. But it goes through a block
+// itself, so it would slow down the many pairs that take no more than that.
+fn PairWork.is_worth_avoiding(self) -> Bool {
+  match self {
+    :nothing_to_carve | :carved(0 | 1) => false
+    :carved(_) => true
+  }
+}
+
+// Adds the pieces in which old row i and new row j both win, if their outcomes differ.
 fn search_pair<Outcome: Owned + Equal>(
   old_rows: [Row<Outcome>],
   new_rows: [Row<Outcome>],
@@ -167,7 +193,7 @@ fn search_pair<Outcome: Owned + Equal>(
   j: Size,
   edit pieces: List<Piece>,
   edit budget: Budget,
-) -> Size {
+) -> PairWork {
   require i < old_rows.size, j < new_rows.size
   proved require is_index_of(index, old_rows, new_rows, ignored)
   claim fails == has_run_out()
@@ -196,7 +222,9 @@ fn search_pair<Outcome: Owned + Equal>(
   budget.spend(1 + old_row.block.weight() + new_row.block.weight())
 
   // The outcomes come second, since they may be large, and their size isn't paid for.
-  if not old_row.block.overlaps(new_row.block) or old_row.outcome == new_row.outcome { return 1 }
+  if not old_row.block.overlaps(new_row.block) or old_row.outcome == new_row.outcome {
+    return :nothing_to_carve
+  }
 
   scanned = index.blocks_to_scan(i, j)
   budget.spend(scanned)
@@ -229,7 +257,7 @@ fn search_pair<Outcome: Owned + Equal>(
   }
 
   if not is_complete { fail OutOfBudget {} }
-  scanned
+  :carved(scanned)
 }
 
 spec fn is_index_of<Outcome: Owned>(

@@ -59,3 +59,22 @@ test "long lists of points, among a few larger blocks, are compared exactly" (
 
   expect_exact(before, after, ignored.map(shape_of))
 }
+
+// The first old row covers the new row that's at this position, below some that it's apart from.
+fn steps_with_covered_row_at(position: Size) -> Int {
+  default: Table = [((15, 15, 15), :high)]
+  before: Table = [((3, 15, 15), :low)]
+  covered: Table = [((1, 15, 15), :middle)]
+  apart: Table = List.filled(position, ((8, 15, 15), :high))
+  (old_rows, new_rows) = (rows_of(before + default), rows_of(apart + covered + default))
+  var steps = 0
+  while not search(old_rows, new_rows, [], steps).is_complete { steps += 1 }
+  steps
+}
+
+// Which pairs look for a cover decides where a budget runs out, and so what a caller gets.
+test steps_with_covered_row_at {
+  0 => 1_244
+  1 => 1_275
+  2 => 1_289
+}

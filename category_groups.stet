@@ -36,7 +36,8 @@ fn summarize_by_checked_groups<Outcome: Owned>(
   field_name: Str,
   groups: [CategoryGroup],
 ) -> Summary<Text> {
-  proved require field < schema.axes.size and schema.axes[field].field.domain is :categories(_)
+  require field < schema.axes.size
+  proved require schema.axes[field].field.domain is :categories(_)
   proved require field_name == schema.axes[field].field.name
   proved require groups.all_distinct(group => group.name)
   spec found = report.findings()

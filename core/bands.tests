@@ -1,4 +1,4 @@
-import ./helpers { Shape, all_points, block_of, shape_has }
+import ./helpers { Shape, all_points, block_of, borrowed, shape_has }
 
 type Field = Int where 0 <= it <= 2
 
@@ -21,9 +21,7 @@ test "each band gets the points that are in it" (
   roles: [Role; 6],
 ) {
   (blocks, bands) = (shapes.map(block_of), bands_of(roles))
-  var borrowed = List<read Block>()
-  for block in blocks { borrowed.push(block) }
-  var shares = shares_of(borrowed, field, bands)
+  var shares = shares_of(borrowed(blocks), field, bands)
 
   points = shapes.flat_map(shape => all_points().filter(point => shape_has(shape, point)))
   for band in reverse bands {

@@ -1,14 +1,13 @@
 import random
 import ./budget { OutOfBudget }
-import ./helpers { Shape, all_points, block_of, shape_has }
+import ./helpers { Shape, all_points, block_of, borrowed, shape_has }
 import ./int_set { Range }
 
 // Returns the pieces, and whether the budget was enough.
 fn carved(shape: Shape, blockers: [Shape], steps: Size) -> (List<Block>, Bool) {
   blocks = blockers.map(block_of)
-  var borrowed = List<read Block>(), pieces = List<Block>(), budget = Budget.new(steps)
-  for blocker in blocks { borrowed.push(blocker) }
-  carve(block_of(shape), borrowed, edit pieces, edit budget) catch OutOfBudget(_) {
+  var pieces = List<Block>(), budget = Budget.new(steps)
+  carve(block_of(shape), borrowed(blocks), edit pieces, edit budget) catch OutOfBudget(_) {
     return (pieces, false)
   }
 
@@ -48,9 +47,9 @@ fn line_block(ranges: [Range]) -> Block { Block { sides: [IntSet.of(ranges)] } }
 test "a cut that leaves fewer ranges makes the looks after it cheaper" {
   evens = line_block(List.filled_by(1_000, n => Range { low: 2 * n, high: 2 * n }))
   all_but_first = line_block([Range { low: 1, high: 2_000 }])
-  var blockers = List<read Block>(), pieces = List<Block>(), budget = Budget.new(10_000)
-  for _ in 0..1_000 { blockers.push(all_but_first) }
-  carve(evens, blockers, edit pieces, edit budget)
+  var pieces = List<Block>(), budget = Budget.new(10_000)
+  blockers = List.filled(1_000, all_but_first)
+  carve(evens, borrowed(blockers), edit pieces, edit budget)
   expect pieces == [line_block([Range { low: 0, high: 0 }])]
 }
 
@@ -66,9 +65,8 @@ test "blockers that leave many holes don't make the looks at the others costly" 
   var rng = random.new(seed)
   rng.shuffle(edit strips)
 
-  var blockers = List<read Block>(), pieces = List<Block>(), budget = Budget.new(4_000_000)
-  for blocker in strips { blockers.push(blocker) }
+  var pieces = List<Block>(), budget = Budget.new(4_000_000)
   whole = Block { sides: [9, 3_999].map(high => IntSet.of([Range { low: 0, high }])) }
-  carve(whole, blockers, edit pieces, edit budget)
+  carve(whole, borrowed(strips), edit pieces, edit budget)
   expect pieces.sum(piece => piece.sides[0].count() * piece.sides[1].count()) == 2_000 * 6
 }

@@ -1,5 +1,5 @@
 import ./budget { OutOfBudget }
-import ./helpers { block_of }
+import ./helpers { block_of, borrowed }
 
 fn cut_of(block: Block, blockers: [read Block], steps: Size = 100) -> (Size, IntSet)? {
   var budget = Budget.new(steps)
@@ -12,8 +12,7 @@ test "a grid has a cut that no cell crosses, and it's the same in any order" (
   dots: [(Value, Value, Value); 30],
 ) {
   cells = Set.of(dots).map(((x, y, z)) => block_of((1 << x, 1 << y, 1 << z)))
-  var blockers = List<read Block>()
-  for cell in cells { blockers.push(cell) }
+  blockers = borrowed(cells)
 
   whole = block_of((15, 15, 15))
   cut = cut_of(whole, blockers)
@@ -28,8 +27,7 @@ test "a grid has a cut that no cell crosses, and it's the same in any order" (
 
 test "the cut is of the field that has gaps, so that they aren't copied" {
   cells = List.filled_by(12, n => block_of((1 << (n % 4), 1 << (n / 4), 1 << (n % 2 * 3))))
-  var blockers = List<read Block>()
-  for cell in cells { blockers.push(cell) }
+  blockers = borrowed(cells)
   expect cut_of(block_of((15, 15, 15)), blockers) is some((0, _))
   expect cut_of(block_of((15, 15, 9)), blockers) is some((2, _))
 }

@@ -10,6 +10,12 @@ pub fn block_of(shape: Shape) -> Block {
   Block { sides: [side_of(shape.0), side_of(shape.1), side_of(shape.2)] }
 }
 
+pub fn borrowed(blocks: [Block]) -> List<read Block> {
+  var borrows = List<read Block>()
+  for block in blocks { borrows.push(block) }
+  borrows
+}
+
 fn side_of(mask: Mask) -> IntSet {
   IntSet.of([0, 1, 2, 3].filter(n => has_bit(mask, n)).map(n => Range { low: n, high: n }))
 }

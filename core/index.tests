@@ -1,12 +1,10 @@
-import ./helpers { Shape, block_of }
+import ./helpers { Shape, block_of, borrowed }
 
 test "once it's built, the index leaves out the blocks that are far away" {
   // Two ignored blocks, three old rows and three new ones.
   shapes: List<Shape> = [1, 8, 1, 8, 15, 8, 1, 3].map(x => (x, 15, 15))
   blocks = shapes.map(block_of)
-  var borrowed = List<read Block>()
-  for block in blocks { borrowed.push(block) }
-  var index = Index.new(borrowed, old_start: 2, new_start: 5)
+  var index = Index.new(borrowed(blocks), old_start: 2, new_start: 5)
 
   index.note_scanned(scans_before_building * blocks.size - 1)
   expect index.new_rows_near(0) is none

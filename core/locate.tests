@@ -1,11 +1,9 @@
 import random { Rng }
-import ./helpers { Shape, all_points, block_of }
+import ./helpers { Shape, all_points, block_of, borrowed }
 import ./int_set { IntSet }
 
 fn expect_located(points: [Point?], blocks: [Block]) {
-  var borrowed = List<read Block>()
-  for block in blocks { borrowed.push(block) }
-  found = locate(points, borrowed)
+  found = locate(points, borrowed(blocks))
   expect found.size == points.size
   for at, given in points {
     match found[at] {
@@ -105,8 +103,7 @@ test "if one field tells the blocks apart, scattered values don't multiply the w
     points.push(point)
   }
 
-  var blocks = List<read Block>()
-  for block in owned { blocks.push(block) }
+  blocks = borrowed(owned)
   whole = Batch { points: all_below(points.size), blocks: all_below(size) }
 
   // Twelve halvings would set every key apart.

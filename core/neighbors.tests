@@ -1,12 +1,8 @@
 import random
-import ./helpers { Shape, block_of }
+import ./helpers { Shape, block_of, borrowed }
 import ./int_set { IntSet }
 
-fn neighbors_among(blocks: [Block]) -> List<List<Size>> {
-  var borrowed = List<read Block>()
-  for block in blocks { borrowed.push(block) }
-  neighbors_of(borrowed)
-}
+fn neighbors_among(blocks: [Block]) -> List<List<Size>> { neighbors_of(borrowed(blocks)) }
 
 fn box(ends: [(Int, Int)]) -> Block {
   Block { sides: ends.map(((low, high)) => IntSet.of([Range { low, high }])) }

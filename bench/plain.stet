@@ -1,6 +1,6 @@
 // Times edits that touch every row of a plain table. Its argument is the number of rules in each.
 import rulediff { Report, Rule, check_edit, compare }
-import /test/plain { Edit, Layout, Plan }
+import /test/support/plain { Edit, Layout, Plan }
 
 fn summary(report: Report<Int>) -> Text {
   match report {

@@ -5,7 +5,7 @@ import rulediff {
   Input, Range, Record, Report, Rule, Schema, Value, compare, in_ranges, integer_field,
   summarize_by_bands, summarize_by_outcomes, summarize_by_rules,
 }
-import /test/plain { Edit, Layout, Plan, names }
+import /test/support/plain { Edit, Layout, Plan, names }
 
 // Each record is in some region, or mixes the values of several, or they're all the same.
 type Spread = listed | mixed | repeated

@@ -1,7 +1,7 @@
 // Adds and lifts a ban, and changes the default, of shuffled grids of 100,000 rules.
 import rulediff { Change, check_edit, compare, default_budget }
-import ./bans { Action, edit_around, inputs_changed }
-import ./plain { Edit, Layout, Plan }
+import ./support/bans { Action, edit_around, inputs_changed }
+import ./support/plain { Edit, Layout, Plan }
 
 const size = 100_000
 

@@ -4,7 +4,7 @@ import rulediff {
   compare, integer_field, one_of, summarize_by_bands, summarize_by_category, summarize_by_groups,
   summarize_by_outcomes, summarize_by_rules,
 }
-import ./plain { Edit, Layout, Plan }
+import ./support/plain { Edit, Layout, Plan }
 
 const size = 100_000
 

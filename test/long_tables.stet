@@ -4,7 +4,7 @@ import rulediff {
   Change, Condition, Findings, Report, Rule, Schema, at_least, at_most, between, category_field,
   check_edit, compare, integer_field, one_of,
 }
-import ./plain { Edit, Layout, Plan }
+import ./support/plain { Edit, Layout, Plan }
 
 const size = 100_000
 

@@ -5,8 +5,8 @@ import rulediff {
   Change, Condition, Input, Rule, Schema, Value, between, check_edit, compare, default_budget,
   integer_field,
 }
-import /test/bans { Action, edit_around, inputs_changed }
-import /test/plain { Edit, Layout, Plan, names }
+import /test/support/bans { Action, edit_around, inputs_changed }
+import /test/support/plain { Edit, Layout, Plan, names }
 
 const size = 4_000
 const budget = default_budget / 100_000 * size

@@ -1,24 +1,16 @@
 // Adds and lifts a ban, and changes the default, of shuffled grids of 100,000 rules.
 import rulediff { Change, check_edit, compare, default_budget }
 import ./support/bans { Action, edit_around, inputs_changed }
+import ./support/checks { check, check_complete }
 import ./support/plain { Edit, Layout, Plan }
 
 const size = 100_000
 
-data Unmet { layout: Layout, action: Action, expectation: Text }
-
 fn compare_and_check(plan: Plan, action: Action) {
-  (layout, tables) = (plan.layout, edit_around(plan, size, action))
-  :complete(found) = compare(tables.schema, tables.before, tables.after)
-    else fail Unmet { layout, action, expectation: "a complete report" }
-  expected = inputs_changed(plan, size, action, tables)
-  if "{found.count}" != "{expected}" {
-    fail Unmet { layout, action, expectation: "{expected} inputs" }
-  }
-
-  if not is_whole_or_very_large(tables) {
-    fail Unmet { layout, action, expectation: "a whole verdict" }
-  }
+  (title, tables) = ("{plan.layout}, {action}", edit_around(plan, size, action))
+  report = compare(tables.schema, tables.before, tables.after)
+  _ = check_complete(title, report, inputs_changed(plan, size, action, tables))
+  check("{title}: a whole verdict", is_whole_or_very_large(tables))
 }
 
 // A field with no condition has one range.

@@ -4,18 +4,14 @@ import rulediff {
   compare, integer_field, one_of, summarize_by_bands, summarize_by_category, summarize_by_groups,
   summarize_by_outcomes, summarize_by_rules,
 }
+import ./support/checks { Unmet, check }
 import ./support/plain { Edit, Layout, Plan }
+import ./support/prices { raised, zone_card }
 
 const size = 100_000
 
 // A summary takes about a second. Any step that goes through all pairs takes minutes.
 const time_limit = 30s
-
-data Unmet { expectation: Text }
-
-fn check(expectation: Str, is_met: Bool) {
-  if not is_met { fail Unmet { expectation } }
-}
 
 fn parcels() -> Schema {
   Schema.new([
@@ -26,16 +22,6 @@ fn parcels() -> Schema {
 }
 
 fn price(rule: Int) -> Int { 1_000 * (1 + rule / 200) + 1 + rule % 200 }
-
-fn prices(rise: Int) -> List<Rule<Int>> {
-  List.filled_by(size, n => {
-    (z, b) = (1 + n / 200, 1 + n % 200)
-    Rule<Int> {
-      when: [between("zone", z, z), between("grams", 1_000 * b - 999, 1_000 * b)],
-      outcome: price(n) + rise,
-    }
-  })
-}
 
 fn order(k: Int) -> Record {
   input = Map<Text, Value>.of_pairs([
@@ -88,7 +74,7 @@ fn check_even<Group: Owned, E>(
 }
 
 fn group_in_each_way() {
-  report = compare(parcels(), prices(0), prices(1))
+  report = compare(parcels(), zone_card(), raised(zone_card()))
   (schema, orders) = (parcels(), List.filled_by(500_000, k => order(k)))
   check_even(
     "by rules",
@@ -194,7 +180,7 @@ fn reprice_offers() {
     outcome: i + 1,
   })
 
-  report = compare(schema, before, before.map(rule => Rule { ..rule, outcome: rule.outcome + 1 }))
+  report = compare(schema, before, raised(before))
   orders = List.filled_by(500_000, k => offer_order(k))
 
   totals =

@@ -4,26 +4,11 @@ import rulediff {
   Change, Condition, Findings, Report, Rule, Schema, at_least, at_most, between, category_field,
   check_edit, compare, integer_field, one_of,
 }
+import ./support/checks { Unmet, check, whole }
 import ./support/plain { Edit, Layout, Plan }
+import ./support/prices { raised, zone_card }
 
 const size = 100_000
-
-data Unmet { expectation: Text }
-
-fn check(expectation: Str, is_met: Bool) {
-  if not is_met { fail Unmet { expectation } }
-}
-
-fn whole(title: Str, take report: Report<Int>, regions: Size, inputs: Int) -> Findings<Int> {
-  :complete(found) = take report else fail Unmet { expectation: "{title}: a complete report" }
-  check("{title}: {regions} regions", found.changes.size == regions)
-  check("{title}: {inputs} inputs", "{found.count}" == "{inputs}")
-  found
-}
-
-fn raised(rules: [Rule<Int>]) -> List<Rule<Int>> {
-  rules.map(rule => Rule { ..rule, outcome: rule.outcome + 1 })
-}
 
 fn summary(change: Change<Int>) -> Text {
   winners = [change.before, change.after].map(winner => {
@@ -100,19 +85,10 @@ fn shift_every_band() {
   }
 }
 
-// One of 500 zones by 200 weight bands.
-fn cell(n: Int) -> Rule<Int> {
-  (z, b) = (1 + n / 200, 1 + n % 200)
-  Rule {
-    when: [between("zone", z, z), between("grams", 1_000 * b - 999, 1_000 * b)],
-    outcome: 1_000 * z + b,
-  }
-}
-
 fn raise_under_a_ban(is_zone_first: Bool, is_shuffled: Bool) {
   (zone, grams) = (integer_field("zone", 1, 500), integer_field("grams", 1, 201_000))
   schema = Schema.new(if is_zone_first { [zone, grams] } else { [grams, zone] })
-  var old_grid = List.filled_by(size, n => cell(n))
+  var old_grid = zone_card()
   var new_grid = raised(old_grid), rng = random.new(1)
   if is_shuffled {
     rng.shuffle(edit old_grid)
@@ -137,7 +113,8 @@ fn raise_under_a_ban(is_zone_first: Bool, is_shuffled: Bool) {
 
 fn edit_a_shuffled_card() {
   schema = Schema.new([integer_field("zone", 1, 500), integer_field("grams", 1, 200_000)])
-  grid = List.filled_by(size, k => cell(7_919 * k % size))
+  cells = zone_card()
+  grid = List.filled_by(size, k => cells[7_919 * k % size])
   card = grid + [Rule { outcome: 0 }]
   banned = [Rule<Int> { when: [at_least("grams", 30_001)], outcome: -1 }] + card
   added = whole("a new ban", compare(schema, card, banned), 85_000, 85_000_000)

@@ -252,7 +252,7 @@ meaning.stet, census.stet and totals.stet define the proofs' terms.
 
 ## What's only tested
 - That a report is complete when the budget is ample, and that a larger budget only adds to a report.
-- That the default budget covers those edits of plain tables and of tiers. Ten layouts are drawn at 4,000 rules, and tiers at 2,000, with a budget in proportion. test/long_tables.stet and test/long_bans.stet have edits of 100,000.
+- That the default budget covers those edits of plain tables and of tiers. Ten layouts are drawn at 4,000 rules, and tiers at 2,000, with a budget in proportion. test/long_grids.stet, test/long_tiers.stet and test/long_bans.stet have edits of 100,000.
 - That indexing the rules gives up quickly if they overlap too much. It's tried at most once, when an edit turns out to be large. Reports are proved exact with or without the index.
 - That some small edits of a long list take steps in proportion to its length: swapping two neighbors, and changing the outcome of one rule, or of the default in a table on one field. The longest list that's tested has 100,000 rules.
 - The order of the changes, and that a change's example has its region's lowest values.

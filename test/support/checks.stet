@@ -1,5 +1,5 @@
 // How a script says what it expects. A failure that leaves `main` is logged, and fails the script.
-import rulediff { Findings, Report }
+import rulediff { Change, Findings, Report }
 
 pub data Unmet { expectation: Text }
 
@@ -19,4 +19,14 @@ pub fn whole(title: Str, take report: Report<Int>, regions: Size, inputs: i128) 
   found = check_complete(title, report, inputs)
   check("{title}: {regions} regions, not {found.changes.size}", found.changes.size == regions)
   found
+}
+
+// Checks a change's region and winners, which `expected` gives as in "x in [1]: rule 0 (5) to no
+// match".
+pub fn check_change(change: Change<Int>, expected: Str) {
+  winners = [change.before, change.after].map(winner => {
+    if winner is some(rule) { "rule {rule.index} ({rule.outcome})" } else { "no match" }
+  })
+
+  check(expected, "{change.region}: {winners.join(" to ")}" == expected)
 }

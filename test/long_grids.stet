@@ -1,22 +1,14 @@
-// Edits of tables of 100,000 rules, with the default budget.
+// Edits of grids of 100,000 rules, with the default budget.
 import random
 import rulediff {
-  Change, Condition, Findings, Report, Rule, Schema, at_least, at_most, between, category_field,
-  check_edit, compare, integer_field, one_of,
+  Change, Rule, Schema, at_least, between, category_field, check_edit, compare, integer_field,
+  one_of,
 }
-import ./support/checks { Unmet, check, whole }
+import ./support/checks { Unmet, check, check_change, whole }
 import ./support/plain { Edit, Layout, Plan }
 import ./support/prices { raised, zone_card }
 
 const size = 100_000
-
-fn summary(change: Change<Int>) -> Text {
-  winners = [change.before, change.after].map(winner => {
-    if winner is some(rule) { "rule {rule.index} ({rule.outcome})" } else { "no match" }
-  })
-
-  "{change.region}: {winners.join(" to ")}"
-}
 
 fn skus() -> Schema { Schema.new([integer_field("sku", 0, size - 1)]) }
 
@@ -27,7 +19,7 @@ fn sku_table() -> List<Rule<Int>> {
 fn check_rises(changes: [Change<Int>]) {
   for i, change in changes {
     expected = "sku in [{i}]: rule {i} ({i}) to rule {i} ({i + 1})"
-    check(expected, summary(change) == expected)
+    check_change(change, expected)
   }
 }
 
@@ -52,7 +44,7 @@ fn put_a_catch_all_on_top() {
   for at, change in found.changes {
     i = if at < 7 { at } else { at + 1 }
     expected = "sku in [{i}]: rule {i} ({i}) to rule 0 (7)"
-    check(expected, summary(change) == expected)
+    check_change(change, expected)
   }
 }
 
@@ -61,7 +53,7 @@ fn check_a_rise() {
   :escapes(report) = check_edit(skus(), before, after, [[between("sku", 0, size - 2)]])
     else fail Unmet { expectation: "the last sku escapes" }
   expected = "sku in [99999]: rule 99999 (99999) to rule 99999 (100000)"
-  check(expected, whole("escaped", report, 1, 1).changes.map(summary) == [expected])
+  check_change(whole("escaped", report, 1, 1).changes[0], expected)
 
   each_sku = before.map(rule => rule.when)
   check("the rise is confined", check_edit(skus(), before, after, each_sku) is :confined)
@@ -81,7 +73,7 @@ fn shift_every_band() {
     "grams in [0 to 4]: rule 0 (0) to no match",
     "grams in [10 to 14]: rule 1 (1) to rule 0 (0)",
   ] {
-    check(expected, summary(found.changes[at]) == expected)
+    check_change(found.changes[at], expected)
   }
 }
 
@@ -135,27 +127,8 @@ fn raise_every_category() {
 
   for i, change in whole("items", compare(schema, before, raised(before)), size, size).changes {
     expected = "item in [c{7_919 * i % size}]: rule {i} ({i}) to rule {i} ({i + 1})"
-    check(expected, summary(change) == expected)
+    check_change(change, expected)
   }
-}
-
-// Declares its own schema, as a report from another day would have.
-fn raised_items(last_outcome: Int) -> Report<Int> {
-  schema = Schema.new([category_field("item", List.filled_by(size, n => "c{n}"))])
-  before = List.filled_by(size, i => Rule<Int> { when: [one_of("item", ["c{i}"])], outcome: i })
-  var after = raised(before)
-  after[size - 1].outcome = last_outcome
-  compare(schema, before, after)
-}
-
-fn test_reports_for_equality() {
-  (approved, same, other) = (raised_items(size), raised_items(size), raised_items(-1))
-  start = Clock.monotonic()
-  check("the same edit gives an equal report", approved == same)
-  check("another last outcome doesn't", approved != other)
-
-  // They take well under a second. Going through the categories for each region takes minutes.
-  check("two tests of equality take at most 5s", Clock.monotonic() - start <= 5s)
 }
 
 // tests/plain.tests checks the answers to these at a smaller size.
@@ -164,55 +137,6 @@ fn edit_on_three_fields(layout: Layout) {
   check("{layout}: a complete report", compare(schema, before, after) is :complete(_))
   verdict = check_edit(schema, before, after, intended)
   check("{layout}: a whole verdict", verdict is :confined | :escapes(:complete(_)))
-}
-
-fn weights() -> Schema { Schema.new([integer_field("grams", 1, 1_000_000)]) }
-
-fn tiers() -> List<Rule<Int>> {
-  List.filled_by(size, i => Rule<Int> { when: [at_most("grams", 10 * i + 10)], outcome: i })
-}
-
-fn check_only_change(report: Report<Int>, inputs: Int, expected: Str) {
-  check(expected, summary(whole(expected, report, 1, inputs).changes[0]) == expected)
-}
-
-fn move_a_limit() {
-  var after = tiers()
-  after[50_000].when = [at_most("grams", 500_009)]
-  report = compare(weights(), tiers(), after)
-  check_only_change(report, 1, "grams in [500010]: rule 50000 (50000) to rule 50001 (50001)")
-
-  verdict = check_edit(weights(), tiers(), after, [[between("grams", 500_010, 500_010)]])
-  check("the move is confined", verdict is :confined)
-  check("the move escapes", check_edit(weights(), tiers(), after, []) == :escapes(report))
-}
-
-fn without(rules: [Rule<Int>], at: Size) -> List<Rule<Int>> { rules[..at] + rules[at + 1..] }
-
-fn delete_and_insert_a_tier() {
-  check_only_change(
-    compare(weights(), tiers(), without(tiers(), 50_000)),
-    10,
-    "grams in [500001 to 500010]: rule 50000 (50000) to rule 50000 (50001)",
-  )
-  check_only_change(
-    compare(weights(), without(tiers(), 50_000), tiers()),
-    10,
-    "grams in [500001 to 500010]: rule 50000 (50001) to rule 50000 (50000)",
-  )
-  check_only_change(
-    compare(weights(), tiers(), without(tiers(), 0)),
-    10,
-    "grams in [1 to 10]: rule 0 (0) to rule 0 (1)",
-  )
-
-  floors =
-    List.filled_by(size, i => Rule<Int> { when: [at_least("grams", 999_991 - 10 * i)], outcome: i })
-  check_only_change(
-    compare(weights(), floors, without(floors, 50_000)),
-    10,
-    "grams in [499991 to 500000]: rule 50000 (50000) to rule 50000 (50001)",
-  )
 }
 
 fn main() {
@@ -227,8 +151,5 @@ fn main() {
 
   edit_a_shuffled_card()
   raise_every_category()
-  test_reports_for_equality()
   for layout in Layout.all.filter(each => each.fields == 3) { edit_on_three_fields(layout) }
-  move_a_limit()
-  delete_and_insert_a_tier()
 }

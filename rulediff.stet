@@ -29,7 +29,7 @@ import ./core/carve { looks_taken }
 import ./core/counting { is_in_band }
 import ./core/int_set { IntSet }
 import ./core/locate
-import ./core/neighbors { are_below, is_rising }
+import ./core/position_lists { are_below, is_rising }
 import ./core/search { Found, Piece, Row, pairs_tried }
 
 // The steps that a comparison may take, unless its caller says otherwise. A step is about one look

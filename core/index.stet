@@ -4,7 +4,8 @@
 // them many times, the index finds each block's neighbors, and from then on gives only those.
 import ./block { Block, Point }
 import ./carve { is_blocked }
-import ./neighbors { TooCrowded, are_below, are_neighbors, is_rising, neighbors_of }
+import ./neighbors { TooCrowded, are_neighbors, neighbors_of }
+import ./position_lists { are_below, is_rising }
 
 // How many times the search goes through the blocks before it's worth finding their neighbors.
 const scans_before_building = 16

@@ -6,7 +6,7 @@
 import sorted
 import ./block { Block, Point }
 import ./int_set { Range }
-import ./neighbors { are_below }
+import ./position_lists { are_below }
 
 // A batch with no more than this many points, or blocks, has all its pairs tried.
 const few = 8

@@ -6,6 +6,7 @@
 import ./block { Block, Point }
 import ./budget { Steps }
 import ./int_set { Range }
+import ./position_lists { are_below, is_rising }
 
 // The limit on the work for each block, where comparing two blocks counts as 1, and sorting a block
 // or keeping a neighbor counts as `heavy_work`. Plain tables need up to about 700: among three
@@ -29,12 +30,6 @@ pub spec fn are_neighbors(neighbors: [List<Size>], blocks: [read Block]) -> Bool
         }
       }
     }
-}
-
-pub spec fn is_rising(positions: [Size]) -> Bool {
-  every b, position in positions {
-    every a in 0..b { positions[a] < position }
-  }
 }
 
 // The blocks overlap so much that listing their neighbors would pass the limit on work.
@@ -92,10 +87,6 @@ spec fn do_overlap(column: [Range], pair: Pair) -> Bool {
   a < column.size
     and b < column.size
     and max(column[a].low, column[b].low) <= min(column[a].high, column[b].high)
-}
-
-pub spec fn are_below(positions: [Size], size: Int) -> Bool {
-  every at in positions { at < size }
 }
 
 spec fn pairs_fit(pairs: [Pair], size: Int) -> Bool {

@@ -5,7 +5,7 @@
 // every row has a twin, which is a cover with the same block. That leaves about one pair for each
 // row, instead of all pairs. Other covers are noticed as their pairs come up.
 import ./block { Block, Point }
-import ./neighbors { are_below, is_rising }
+import ./position_lists { are_below, is_rising }
 import ./search { Row }
 
 // For each row, the position of its twin among the others, or their number if it has none.

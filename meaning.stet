@@ -70,7 +70,7 @@ pub spec fn is_described<Outcome: Owned>(
 
 // How many ranges describe the regions, where a category stands for a number.
 pub spec fn ranges_in<Outcome: Owned>(changes: [Change<Outcome>]) -> Int {
-  changes.sum(change => block.weight_of(change.region.block.sides))
+  changes.sum(change => block.range_count_of(change.region.block.sides))
 }
 
 pub spec fn changes_outside<Outcome: Owned + Equal>(

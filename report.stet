@@ -133,7 +133,8 @@ fn findings_of<Outcome: Owned + Copy>(
   proved require every piece in pieces { fits(piece.block, schema) }
   claim result.count.value() == result.changes.sum(change => change.count.value())
   claim result.changes.size == (old pieces).size
-  claim ranges_in(result.changes) == (old pieces).sum(piece => block.weight_of(piece.block.sides))
+  claim ranges_in(result.changes)
+    == (old pieces).sum(piece => block.range_count_of(piece.block.sides))
   claim every at, change in result.changes {
     is_made_from(change, (old pieces)[at], schema, old_rules, new_rules)
   }

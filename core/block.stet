@@ -171,15 +171,15 @@ pub fn Block.cross_section(self, field: Size) -> Nat {
 
 // The number of ranges that describe the block. Its memory, and the time of each operation on it,
 // are in proportion to this. An empty side counts as one, since it has to be looked at too.
-pub fn Block.weight(self) -> i128 {
+pub fn Block.range_count(self) -> i128 {
   // There are at most 2^56 sides, of at most 2^56 ranges each.
   claim 0 <= result <= 1 << 112
-  claim result == weight_of(@sides)
+  claim result == range_count_of(@sides)
 
   @sides.sum(side => i128(max(side.ranges.size, 1)))
 }
 
-pub spec fn weight_of(sides: [IntSet]) -> Int {
+pub spec fn range_count_of(sides: [IntSet]) -> Int {
   claim result >= sides.size
 
   sides.sum(side => max(side.ranges.size, 1))

@@ -8,7 +8,7 @@
 //
 // Such a split may set apart just that blocker, and leave all the others to be looked at again. So
 // while there are many, it first looks for a cut that divides them more evenly.
-import ./block { Block, Point, weight_of }
+import ./block { Block, Point, range_count_of }
 import ./budget { Budget, has_run_out }
 import ./halving { halving_cut }
 import ./holes { Hole, are_holes_in, costly_field, cut_out, few_ranges, is_in_hole }
@@ -41,11 +41,11 @@ pub fn carve(
   claim fails == has_run_out()
 
   // Each look at a blocker is paid for, and so is the room for each piece.
-  claim looks_taken() + steps_to_store * pieces.sum(piece => weight_of(piece.sides))
+  claim looks_taken() + steps_to_store * pieces.sum(piece => range_count_of(piece.sides))
     <= old budget.steps_left - budget.steps_left
   claim before contact(part, blocker) {
     last Budget.spend(_, steps) returned _
-      and steps > weight_of(part.sides) + weight_of(blocker.sides)
+      and steps > range_count_of(part.sides) + range_count_of(blocker.sides)
   }
 
   claim every piece in pieces { not piece.is_empty() }
@@ -64,7 +64,7 @@ pub fn carve(
   var pending: List<Part> = [Part { block, blockers }]
   while not pending.is_empty() {
     decreases (budget.steps_left, pending.size)
-    invariant looks_taken() + steps_to_store * pieces.sum(piece => weight_of(piece.sides))
+    invariant looks_taken() + steps_to_store * pieces.sum(piece => range_count_of(piece.sides))
       <= old budget.steps_left - budget.steps_left
 
     invariant every point: Point {
@@ -75,7 +75,7 @@ pub fn carve(
     var part = pending.pop() else panic("the list isn't empty")
     if part.block.is_empty() { continue }
     if part.blockers.is_empty() {
-      budget.spend(steps_to_store * part.block.weight())
+      budget.spend(steps_to_store * part.block.range_count())
       pieces.push(take part.block)
       continue
     }
@@ -84,7 +84,7 @@ pub fn carve(
       :nothing_left => {}
       :look_again => pending.push(part)
       :split(field, values) => {
-        budget.spend(part.block.weight() + part.blockers.size)
+        budget.spend(part.block.range_count() + part.blockers.size)
         var inside = copy part
         inside.block.restrict(field, values)
         part.block.exclude(field, values)
@@ -177,11 +177,14 @@ fn Part.sift(edit self, edit budget: Budget) -> Sifting {
     }
   }
 
-  var kept = List<read Block>(), holes = List<Hole>(), has_shrunk = false, weight = @block.weight()
+  var kept = List<read Block>()
+  var holes = List<Hole>()
+  var has_shrunk = false
+  var range_count = @block.range_count()
   var best: (Size, read IntSet)? = none, best_share = 0.0
   for at, blocker in @blockers {
     invariant looks_taken() <= old budget.steps_left - budget.steps_left
-    invariant weight == weight_of(@block.sides) and 0 <= weight <= 1 << 112
+    invariant range_count == range_count_of(@block.sides) and 0 <= range_count <= 1 << 112
     invariant if not has_shrunk and best is some((field, values)) {
       field < @block.sides.size and @block.sides[field].straddles(values)
     }
@@ -193,7 +196,7 @@ fn Part.sift(edit self, edit budget: Budget) -> Sifting {
         == ((old @block).holds(point) and not is_blocked(@blockers[..at], point))
     }
 
-    budget.spend(1 + weight + blocker.weight())
+    budget.spend(1 + range_count + blocker.range_count())
     match contact(@block, blocker) {
       :apart => {}
       :covered => return :covered
@@ -201,7 +204,7 @@ fn Part.sift(edit self, edit budget: Budget) -> Sifting {
         rest = @block.sides[field].difference(blocker.sides[field])
         if rest.ranges.size <= max(@block.sides[field].ranges.size, few_ranges) {
           @block.sides[field] = rest
-          weight = @block.weight()
+          range_count = @block.range_count()
         } else {
           holes.push(Hole { blocker, field })
         }

@@ -28,7 +28,7 @@ pub fn halving_cut(
 
   if blockers.size <= few_blockers { return none }
   var best: (Size, IntSet)? = none, fewest = i128.max_value()
-  (weight, enough) = (block.weight(), blockers.size / least_share)
+  (range_count, enough) = (block.range_count(), blockers.size / least_share)
   for field, side in block.sides {
     invariant if best is some((chosen, values)) {
       chosen < block.sides.size and block.sides[chosen].straddles(values)
@@ -45,7 +45,7 @@ pub fn halving_cut(
     budget.spend(blockers.size)
 
     // Both parts get the gaps in the other fields, as they do the blockers that cross the cut.
-    gaps = weight - block.sides.size - (side.ranges.size - 1)
+    gaps = range_count - block.sides.size - (side.ranges.size - 1)
     var spans = blockers.map(blocker => blocker.span(field))
     median = median_of(edit spans) else break
     for half in [

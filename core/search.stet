@@ -2,7 +2,7 @@
 //
 // Each point has one winning row in each list. So for each pair of rows whose outcomes differ, the
 // search takes the block that both match, and carves out the rows above either of them.
-import ./block { Block, Point, weight_of }
+import ./block { Block, Point, range_count_of }
 import ./budget { Budget, OutOfBudget, has_run_out }
 import ./carve { carve, is_blocked, looks_taken, steps_to_store, times_held }
 import ./index { Index }
@@ -51,7 +51,7 @@ pub spec fn are_attributed<Outcome: Owned>(
 
 // What it costs to keep the pieces.
 pub spec fn room_for(pieces: [Piece]) -> Int {
-  steps_to_store * pieces.sum(piece => weight_of(piece.block.sides))
+  steps_to_store * pieces.sum(piece => range_count_of(piece.block.sides))
 }
 
 // How many pairs of rows the current call has looked at.
@@ -219,7 +219,7 @@ fn search_pair<Outcome: Owned + Equal>(
   }
 
   (old_row, new_row) = (old_rows[i], new_rows[j])
-  budget.spend(1 + old_row.block.weight() + new_row.block.weight())
+  budget.spend(1 + old_row.block.range_count() + new_row.block.range_count())
 
   // The outcomes come second, since they may be large, and their size isn't paid for.
   if not old_row.block.overlaps(new_row.block) or old_row.outcome == new_row.outcome {

@@ -14,7 +14,7 @@ pub Region is Equal
 // Whether the region is a set of this schema's inputs.
 pub spec fn Region.is_of(self, schema: Schema) -> Bool { identical(@schema, schema) }
 
-// The fingerprints settle this. The sides are checked too, since a proof can't rely on a hash.
+// The hashes settle this. The sides are checked too, since a proof can't rely on a hash.
 fn Region.suits(self, schema: Schema) -> Bool {
   claim if @is_of(schema) { result } by {
     prove every at, side in @block.sides {
@@ -28,7 +28,7 @@ fn Region.suits(self, schema: Schema) -> Bool {
 
   claim if result { fits(@block, schema) }
 
-  if @schema.fingerprint != schema.fingerprint or @block.sides.size != schema.axes.size {
+  if @schema.inputs_hash != schema.inputs_hash or @block.sides.size != schema.axes.size {
     return false
   }
 

@@ -65,7 +65,16 @@ SchemaError is Shown {
 }
 
 // The fields of an input. Every combination of their values is a possible input.
-pub type Schema { axes: Frozen<List<Axis>>, fingerprint: Fingerprint, as_declared: Fingerprint }
+pub type Schema {
+  axes: Frozen<List<Axis>>,
+
+  // A summary goes by this, since it only needs a report's schema to have the same inputs in the
+  // same order. A category that's listed twice is in it once.
+  inputs_hash: Hash,
+
+  // `==` goes by this. It has every category as it was listed, so (a, b, a) differs from (a, b).
+  declaration_hash: Hash,
+}
   claim every j in 0..@axes.size {
     every i in 0..j { @axes[i].field.name != @axes[j].field.name }
   }
@@ -74,7 +83,7 @@ pub type Schema { axes: Frozen<List<Axis>>, fingerprint: Fingerprint, as_declare
 
 // Schemas are equal if they were declared alike, down to any category that's listed twice.
 pub Schema is Equal {
-  fn equals(self, other: Schema) -> Bool { @as_declared == other.as_declared }
+  fn equals(self, other: Schema) -> Bool { @declaration_hash == other.declaration_hash }
 }
 
 // A field with no values is refused, since there would be no inputs, and every edit would look
@@ -112,16 +121,16 @@ pub fn Schema.new(fields: [Field]) -> Schema fails SchemaError {
     axes.push(axis)
   }
 
-  fingerprint = fingerprint_of(axes, with_repeats: false)
-  as_declared = fingerprint_of(axes, with_repeats: true)
-  Schema { axes: Frozen.of(axes), fingerprint, as_declared }
+  inputs_hash = hash_of(axes, with_repeats: false)
+  declaration_hash = hash_of(axes, with_repeats: true)
+  Schema { axes: Frozen.of(axes), inputs_hash, declaration_hash }
 }
 
 // A hash of the fields and their values, in order. Comparing axes would go through every category,
 // even if two schemas share them, which is too slow to do for each region of a report.
-type Fingerprint = [u8; 32]
+type Hash = [u8; 32]
 
-fn fingerprint_of(axes: [Axis], with_repeats: Bool) -> Fingerprint {
+fn hash_of(axes: [Axis], with_repeats: Bool) -> Hash {
   var spelling = List<u8>()
   for axis in axes {
     spell(edit spelling, axis.field.name)
@@ -134,6 +143,7 @@ fn fingerprint_of(axes: [Axis], with_repeats: Bool) -> Fingerprint {
   sha256.sha256(spelling)
 }
 
+// The length says where the text ends. Without it, (ab, c) and (a, bc) would have the same hash.
 fn spell(edit spelling: List<u8>, text: Str) {
   spelling.put_le64(u64(text.size))
   spelling.extend(text)

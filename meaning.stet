@@ -68,8 +68,15 @@ pub spec fn is_described<Outcome: Owned>(
     }
 }
 
+// README.md promises that a report has at most one range for this many steps of its budget. It
+// isn't `carve.steps_to_store`, so that a proof fails if the search ever charges less than is
+// promised.
+const promised_steps_per_range = 200
+
 // How many ranges describe the regions, where a category stands for a number.
 pub spec fn ranges_in<Outcome: Owned>(changes: [Change<Outcome>]) -> Int {
+  claim result >= 0
+
   changes.sum(change => block.range_count_of(change.region.block.sides))
 }
 

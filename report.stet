@@ -15,9 +15,8 @@ fn report_outside<Outcome: Owned + Copy + Equal>(
       and every region in intended { schema.understands(region) })
   claim if fails error { is_true_error(error, schema, old_rules, new_rules, intended) }
   claim pairs_tried() <= budget + 1
-  claim if succeeds { looks_taken() <= budget }
   claim if succeeds {
-    looks_taken() + 200 * ranges_in(result.findings().changes) <= budget
+    looks_taken() + promised_steps_per_range * ranges_in(result.findings().changes) <= budget
   }
 
   claim if succeeds { (result is :incomplete(_)) == has_run_out() }
@@ -39,7 +38,7 @@ fn report_outside<Outcome: Owned + Copy + Equal>(
   }
 
   findings = findings_of(schema, old_rules, new_rules, pieces)
-  prove 200 * ranges_in(findings.changes) == search.room_for(found)
+  prove promised_steps_per_range * ranges_in(findings.changes) == search.room_for(found)
   prove every input: Input {
     is_changed = changes_outside(schema, old_rules, new_rules, intended, input)
     times = times_listed(findings.changes, input)

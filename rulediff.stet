@@ -111,9 +111,8 @@ pub fn compare<Outcome: Owned + Copy + Equal>(
   claim before Budget.new(steps) { steps == budget and Budget.new never called }
   claim before Budget.spend(_, _) { not has_run_out() }
   claim pairs_tried() <= budget + 1
-  claim if succeeds { looks_taken() <= budget }
   claim if succeeds {
-    looks_taken() + 200 * ranges_in(result.findings().changes) <= budget
+    looks_taken() + promised_steps_per_range * ranges_in(result.findings().changes) <= budget
   }
 
   report_outside(schema, old_rules, new_rules, [], budget)
@@ -157,9 +156,9 @@ pub fn check_edit<Outcome: Owned + Copy + Equal>(
   claim before Budget.new(steps) { steps == budget and Budget.new never called }
   claim before Budget.spend(_, _) { not has_run_out() }
   claim pairs_tried() <= budget + 1
-  claim if succeeds { looks_taken() <= budget }
-  claim if succeeds and result is :escapes(report) {
-    looks_taken() + 200 * ranges_in(report.findings().changes) <= budget
+  claim if succeeds {
+    ranges = if result is :escapes(report) { ranges_in(report.findings().changes) } else { 0 }
+    looks_taken() + promised_steps_per_range * ranges <= budget
   }
 
   report = report_outside(schema, old_rules, new_rules, intended, budget)

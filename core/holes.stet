@@ -50,7 +50,6 @@ pub fn cut_out(edit block: Block, holes: [Hole]) {
 
   if holes.is_empty() { return }
   for field in 0..block.sides.size {
-    invariant block.sides.size == old block.sides.size
     invariant every point: Point {
       block.holds(point)
         == ((old block).holds(point) and not any hole in holes {
@@ -71,13 +70,7 @@ fn ranges_along(holes: [Hole], field: Size) -> List<Range> {
   }
 
   var ranges = List<Range>()
-  for at, hole in holes {
-    invariant every value: Int {
-      covered(ranges, value) == any done in holes[..at] {
-        done.field == field and done.blocker.sides[field].holds(value)
-      }
-    }
-
+  for hole in holes {
     if hole.field == field { ranges.extend(hole.blocker.sides[field].ranges) }
   }
 

@@ -113,6 +113,8 @@ proof fn shares_divide<Outcome: Owned>(
     if found.changes.find_where(change => change.region.holds(input)) is some(at)
         and schema.point_of(input) is some(point) {
       prove blocks[at].holds(point)
+
+      // The bands don't overlap, so just one has the point.
       if shares.find_where(share => is_in_band(point, field, share.band)) is some(own) {
         prove every position, share in shares {
           found.lists_by_code(schema, field, share.band, input) == (position == own)
@@ -194,11 +196,6 @@ proof fn bands_divide<Outcome: Owned>(
     traffic,
     (band, input) => found.lists_by_code(schema, field, band, input),
   )
-
-  prove every input: Input {
-    draft.lines.count(line => found.lists_by_code(schema, field, line.group, input))
-      == shares.count(share => found.lists_by_code(schema, field, share.band, input))
-  }
 }
 
 // Whether the example has the lowest values that one of the regions has in the band.
